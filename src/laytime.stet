@@ -1,0 +1,116 @@
+// Divides a barge's stay into periods, and decides which of them count.
+import ./minutes { Minute, Minutes }
+
+// When the charter lets a stoppage stop the clock.
+pub type Excuse = not_excused | in_laytime | throughout
+
+// A stoppage or a holiday. Like a period, it includes the minute `from` but not the minute `to`.
+pub data Stoppage { from: Minute, to: Minute, cause: Text, excuse: Excuse }
+
+// The stoppages may be in any order, overlap, and reach outside the stay.
+pub data Stay {
+  arrived: Minute,
+  clock_starts: Minute,
+  clock_stops: Minute,
+  departed: Minute,
+  allowance: Minutes,
+  stoppages: List<Stoppage>,
+} where arrived <= clock_starts <= clock_stops <= departed
+
+// Laytime and demurrage are counted, and the rest are excused.
+pub type Status = before_clock | laytime | demurrage | stopped | after_clock
+
+pub data Period {
+  from: Minute,
+  to: Minute,
+  status: Status,
+  laytime_left: Minutes,      // at the start of the period
+  stoppages: List<Stoppage>,  // those in force, or none if the period is outside the clock's hours
+}
+
+pub data Totals { laytime: Minutes = 0, demurrage: Minutes = 0, excused: Minutes = 0 }
+
+// The periods in order, and what they add up to.
+pub data TimeSheet { periods: List<Period>, totals: Totals }
+
+pub fn Period.length(self) -> Int { @to - @from }
+
+pub fn Stoppage.stops_clock(self, laytime_left: Int) -> Bool {
+  match @excuse {
+    :not_excused => false
+    :in_laytime => laytime_left > 0
+    :throughout => true
+  }
+}
+
+pub fn divide(stay: Stay) -> TimeSheet {
+  var periods = List<Period>(), totals = Totals {}, sweep = Sweep.new(stay.stoppages)
+  var now = stay.arrived
+  while now < stay.departed {
+    sweep.advance_to(now)
+    period = period_from(now, stay, sweep, stay.allowance - totals.laytime)
+    match period.status {
+      :laytime => totals.laytime += period.length()
+      :demurrage => totals.demurrage += period.length()
+      :before_clock | :stopped | :after_clock => totals.excused += period.length()
+    }
+
+    now = period.to
+    periods.push(period)
+  }
+
+  TimeSheet { periods, totals }
+}
+
+// Returns the period that lasts from this minute until something next changes.
+fn period_from(from: Minute, stay: Stay, sweep: Sweep, laytime_left: Minutes) -> Period {
+  if from < stay.clock_starts {
+    return Period {
+      from,
+      to: stay.clock_starts,
+      status: :before_clock,
+      laytime_left,
+      stoppages: [],
+    }
+  }
+
+  if from >= stay.clock_stops {
+    return Period { from, to: stay.departed, status: :after_clock, laytime_left, stoppages: [] }
+  }
+
+  status: Status = if sweep.in_force.any(stoppage => stoppage.stops_clock(laytime_left)) {
+    :stopped
+  } else if laytime_left > 0 {
+    :laytime
+  } else {
+    :demurrage
+  }
+
+  var to = sweep.next_change(stay.clock_stops)
+  if status is :laytime { to = min(to, from + laytime_left) }
+  Period { from, to, status, laytime_left, stoppages: sweep.in_force }
+}
+
+// Moves forward through time, and keeps track of which stoppages are in force.
+type Sweep { by_start: List<Stoppage>, begun: Size, in_force: List<Stoppage> }
+
+fn Sweep.new(stoppages: [Stoppage]) -> Sweep {
+  Sweep { by_start: stoppages.sorted_by(stoppage => stoppage.from), begun: 0, in_force: [] }
+}
+
+fn Sweep.advance_to(edit self, now: Minute) {
+  while @begun < @by_start.size and @by_start[@begun].from <= now {
+    @in_force.push(@by_start[@begun])
+    @begun += 1
+  }
+
+  @in_force.retain(stoppage => now < stoppage.to)
+}
+
+// Returns when a stoppage next begins or ends, or `limit` if that's sooner.
+fn Sweep.next_change(self, limit: Minute) -> Minute {
+  var soonest = limit
+  if @by_start.get(@begun) is some(next) { soonest = min(soonest, next.from) }
+  for stoppage in @in_force { soonest = min(soonest, stoppage.to) }
+  soonest
+}
