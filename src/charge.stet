@@ -1,0 +1,31 @@
+// Turns time on demurrage into money.
+import ./minutes { Minutes }
+
+type Cents = Decimal(2)
+pub type Money = Cents where it >= 0
+
+pub table Per | minutes: Int {
+  hour        | 60
+  day         | 1440
+}
+
+pub data Rate { amount: Money, currency: Text, per: Per }
+
+// Reads a rate such as "2400.00 EUR per day".
+pub fn Rate.parse(text: Str) -> Rate? {
+  [digits, currency, "per", unit] = text.words().list() else return none
+  if currency.size != 3 or not currency.bytes.all(letter => letter is 'A'..='Z') { return none }
+
+  // Refuse "2.400" as well as "2,400", since either mark may mean thousands or a fraction.
+  cents = digits.cut('.').1 else ""
+  if cents.size > 2 or not digits.bytes.all(byte => byte is '0'..='9' | '.') { return none }
+
+  Rate { amount: try Money.of(try Cents.read(digits)), currency, per: try Per.from_name(unit) }
+}
+
+// Charges by the minute, and rounds half a cent up. Returns none if the amount is too large to
+// hold.
+pub fn Rate.charge_for(self, time: Minutes) -> Money? {
+  cents = try @amount.units.mul_div(time, @per.minutes, :half_up)
+  Cents.units(cents)
+}
