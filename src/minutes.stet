@@ -1,4 +1,6 @@
-// Instants and lengths of time, in whole minutes.
+// Instants and lengths of time in whole minutes, and how people write them.
+import time
+import zone { Zone }
 
 // More than the calendar's years 0 to 9999 hold.
 const max_minutes = 10_000 * 366 * 24 * 60
@@ -8,3 +10,62 @@ pub type Minute = Int where -max_minutes / 2 <= it <= max_minutes
 
 // A length of time.
 pub type Minutes = Int where 0 <= it <= 2 * max_minutes
+
+pub table BadTime | message: Str {
+  malformed       | "isn't a date and time such as 2026-12-24 06:30"
+  between_minutes | "isn't on a whole minute"
+  repeated        | "came twice, as the clocks went back: add its offset from UTC, such as +01:00"
+  skipped         | "never came, as the clocks went forward"
+  off_calendar    | "is outside the years 1 to 9998"
+}
+
+// Reads a time on the port's clocks, or one that has its own offset from UTC.
+pub fn parse_time(text: Str, port_zone: Zone) -> Minute {
+  // ISO 8601 also allows a bare date or hour, whose minute we'd have to guess.
+  if text.get(13) != ':' { fail BadTime.malformed }
+  parsed = zone.parse_iso8601(text) else fail BadTime.malformed
+  moment = match parsed.moment_in(port_zone) {
+    :unique(moment) => moment
+    :ambiguous(_, _) => fail BadTime.repeated
+    :skipped(_, _) => fail BadTime.skipped
+  }
+
+  // The margin means that every day of a stay has a start and an end, in any zone.
+  if not (1 <= time.date(moment).year <= 9998) { fail BadTime.off_calendar }
+  if moment.round_down(1m) != moment or parsed.extra_nanos != 0 { fail BadTime.between_minutes }
+  moment.seconds() / 60
+}
+
+fn moment_of(minute: Minute) -> Moment { Moment.from_seconds(minute * 60) }
+
+pub fn format_time(minute: Minute, port_zone: Zone, with_offset: Bool) -> Text {
+  port_zone.format(if with_offset { "%a %F %R %:z" } else { "%a %F %R" }, moment_of(minute))
+}
+
+// Returns whether the port's clocks change after `from`, and no later than `to`.
+pub fn clocks_change(from: Minute, to: Minute, port_zone: Zone) -> Bool {
+  port_zone.next_change(moment_of(from)) is some(change) and change <= moment_of(to)
+}
+
+table Unit | suffix: Str | minutes: Int {
+  day      | "d"         | 1440
+  hour     | "h"         | 60
+  minute   | "m"         | 1
+}
+
+// Reads a length such as "36h" or "1d 12h 30m", in which each unit is smaller than the last.
+pub fn parse_length(text: Str) -> Minutes? {
+  words = text.words().list()
+  var total: Minutes = 0, words_read = 0
+  for unit in Unit.all {
+    digits = words.get(words_read)?.strip_suffix(unit.suffix) else continue
+    count = try Minutes.of(try digits.parse_digits(10))
+    total = try Minutes.of(total + count * unit.minutes)
+    words_read += 1
+  }
+
+  if words_read > 0 and words_read == words.size { total } else { none }
+}
+
+// Writes hours and minutes, as in 36:05. There are no days, so that a column is easy to add up.
+pub fn format_length(length: Minutes) -> Text { "{length / 60}:{(length % 60).zero_pad(2)}" }

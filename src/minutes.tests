@@ -1,0 +1,43 @@
+import tzdata
+
+fn amsterdam() -> Zone {
+  tzdata.load("Europe/Amsterdam") else panic("the zone exists")
+}
+
+fn at(text: Str) -> Minute { parse_time(text, amsterdam()) }
+
+test "a time is on the port's clocks unless it has an offset" {
+  expect at("1970-01-01 01:01") == 1
+  expect at("1969-12-31T23:59Z") == -1
+  expect at("2026-12-24 06:30:00") == at("2026-12-24 00:30 -05:00")
+  expect at("2026-12-24 24:00") == at("2026-12-25 00:00")
+  expect format_time(at("2026-12-24 06:30"), amsterdam(), false) == "Thu 2026-12-24 06:30"
+}
+
+test "lengths are elapsed time, even when the clocks change" {
+  expect at("2026-03-30 00:00") - at("2026-03-29 00:00") == 23 * 60
+  expect at("2026-10-25 02:30+01:00") - at("2026-10-25 02:30+02:00") == 60
+  expect format_time(at("2026-10-25 02:30+01:00"), amsterdam(), true)
+    == "Sun 2026-10-25 02:30 +01:00"
+  expect clocks_change(at("2026-03-29 01:59"), at("2026-03-29 03:00"), amsterdam())
+  expect not clocks_change(at("2026-03-29 03:00"), at("2026-10-25 01:59"), amsterdam())
+}
+
+test "a time that doesn't name one minute is refused" {
+  expect at(each("", "2026-12-24", "2026-12-24 06", "24/12/2026 06:30")) fails :malformed
+  expect at(each("2026-02-29 06:30", "2026-12-24 25:00", "2026-12-24 06:30 pm")) fails :malformed
+  expect at(each("2026-12-24 06:30:15", "2026-12-24 06:30:00.000000001")) fails :between_minutes
+  expect at("2026-10-25 02:30") fails :repeated
+  expect at("2026-03-29 02:30") fails :skipped
+  expect at(each("0000-01-01 00:00Z", "9999-12-31 23:59")) fails :off_calendar
+}
+
+test "lengths are read in days, hours and minutes" {
+  expect parse_length("36h") == 36 * 60
+  expect parse_length("1d 12h 30m") == 36 * 60 + 30
+  expect parse_length("0m") == 0
+  expect parse_length(each("", "36", "h", "-1h", "1.5h", "1h 1h", "5m 1h", "99999999999d")) is none
+}
+
+expect format_length(0) == "0:00"
+expect format_length(36 * 60 + 5) == "36:05"
