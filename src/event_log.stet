@@ -1,0 +1,91 @@
+// Reads the rows of a port's event log, which is a CSV file.
+import csv
+import zone { Zone }
+import ./input { Problem, Rejected }
+import ./minutes { Minute }
+
+// The events that happen at most once in a stay.
+pub table Milestone | label: Str {
+  arrived           | "arrived"
+  notice_given      | "notice given"
+  berthed           | "berthed"
+  work_started      | "work started"
+  work_finished     | "work finished"
+  departed          | "departed"
+}
+
+pub fn Milestone.from_label(label: Str) -> Milestone? {
+  Milestone.all.first_where(milestone => milestone.label == label)
+}
+
+// A stoppage's two events hold its cause.
+pub type Event = reached(Milestone) | began(Text) | ended(Text) | remark
+
+pub data Entry { line: Int, time: Minute, event: Event }
+
+const columns: List<Text> = ["time", "event", "cause", "note"]
+
+pub fn parse(text: Str, port_zone: Zone) -> List<Entry> {
+  var entries = List<Entry>(), problems = List<Problem>()
+  read_rows(text, port_zone, edit entries, edit problems) catch e {
+    problems.push(Problem { line: e.line, message: "this isn't valid CSV: {e.kind.message()}" })
+  }
+
+  input.reject_if_any(problems)
+  entries
+}
+
+fn read_rows(text: Str, port_zone: Zone, edit entries: List<Entry>, edit problems: List<Problem>) {
+  var reader = csv.named_reader(text, ',')
+  reader.rename_columns(name => input.normalize(name))
+
+  // A column that we ignored, such as a barge's name, might change what a row means.
+  if not (reader.names.has("time") and reader.names.has("event"))
+      or not reader.names.all(name => columns.has(name)) {
+    message = "the columns must be 'time' and 'event', and optionally 'cause' and 'note'"
+    problems.push(Problem { line: reader.line, message })
+    return
+  }
+
+  while reader.next() {
+    if reader.row.all(cell => cell.is_blank()) { continue }
+    entry = parse_row(reader, port_zone) catch problem {
+      problems.push(Problem { ..problem, line: reader.line })
+      continue
+    }
+
+    entries.push(entry)
+  }
+}
+
+fn parse_row(reader: csv.Reader, port_zone: Zone) -> Entry {
+  written_time = (reader.get("time") else panic("the header was checked")).trim()
+  time = minutes.parse_time(written_time, port_zone) catch reason {
+    fail Problem { message: "'{written_time}' {reason.message}" }
+  }
+
+  name = input.normalize(reader.get("event") else panic("the header was checked"))
+  cause = input.normalize(reader.get("cause") else "")
+  Entry { line: reader.line, time, event: parse_event(name, cause) }
+}
+
+fn parse_event(name: Str, cause: Str) -> Event {
+  if name == "stoppage began" or name == "stoppage ended" {
+    if cause.is_empty() { fail Problem { message: "'{name}' needs a cause" } }
+    return if name == "stoppage began" { :began(cause) } else { :ended(cause) }
+  }
+
+  event: Event = if Milestone.from_label(name) is some(milestone) {
+    :reached(milestone)
+  } else if name == "remark" {
+    :remark
+  } else {
+    known = Milestone.all.map(milestone => milestone.label).join(", ")
+    fail Problem {
+      message: "'{name}' isn't an event: use {known}, stoppage began, stoppage ended or remark",
+    }
+  }
+
+  if not cause.is_empty() { fail Problem { message: "only a stoppage has a cause" } }
+  event
+}

@@ -1,0 +1,46 @@
+import ./helpers { listed }
+
+fn problems_in(text: Str) -> List<Text> {
+  _ = parse(text, Zone.new_utc()) catch e { return listed(e.problems) }
+  []
+}
+
+test "reads a log as a spreadsheet saves it" {
+  text = "\u{feff}Event, Time ,Note,Cause\r\n"
+    + "Arrived, 1970-01-01 00:05 ,\"at anchor,\nin the roads\",\r\n"
+    + ",,,\r\n"
+    + "stoppage  began,1970-01-01 01:00,,Heavy Rain\r\n"
+    + "stoppage ended,1970-01-01 02:00,,heavy rain\r\n"
+    + "remark,1970-01-01 02:01,surveyor aboard,\r\n"
+  expect parse(text, Zone.new_utc()) == [
+    Entry { line: 2, time: 5, event: :reached(:arrived) },
+    Entry { line: 5, time: 60, event: :began("heavy rain") },
+    Entry { line: 6, time: 120, event: :ended("heavy rain") },
+    Entry { line: 7, time: 121, event: :remark },
+  ]
+}
+
+test "the columns are checked" {
+  expect problems_in("time,event\n") == []
+  expect problems_in(each("", "time,cause\n", "time,event,barge\n", "time;event\n"))
+    == ["1: the columns must be 'time' and 'event', and optionally 'cause' and 'note'"]
+}
+
+test "every bad row is reported" {
+  text = """
+    time,event,cause
+    2026-13-01 08:00,arrived,
+    2026-12-01 09:00,moored,
+    2026-12-01 10:00,stoppage began,
+    2026-12-01 11:00,remark,rain
+    2026-12-01 12:00,departed
+    """
+  expect problems_in(text) == [
+    "2: '2026-13-01 08:00' isn't a date and time such as 2026-12-24 06:30",
+    "3: 'moored' isn't an event: use arrived, notice given, berthed, work started, work finished, "
+      + "departed, stoppage began, stoppage ended or remark",
+    "4: 'stoppage began' needs a cause",
+    "5: only a stoppage has a cause",
+    "6: this isn't valid CSV: a row has a different number of cells than the header",
+  ]
+}

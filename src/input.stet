@@ -1,0 +1,19 @@
+// What the two input files share: how names are compared, and how mistakes are reported.
+import unicode
+
+// A mistake in a file. It has no line if it's about something that the file lacks.
+pub data Problem { line: Int? = none, message: Text }
+
+// The failure for a file that can't be used. It has all that was found, so that one edit can mend
+// it.
+pub data Rejected { problems: List<Problem> }
+
+pub fn reject_if_any(problems: [Problem]) {
+  if problems.is_empty() { return }
+  fail Rejected { problems: problems.sorted_by(problem => problem.line else Int.max_value()) }
+}
+
+// Returns the form in which names are compared, so that case and spacing don't matter.
+pub fn normalize(name: Str) -> Text { unicode.words(unicode.lower(name)).join(" ") }
+
+expect normalize(" Barge \t BREAKDOWN ") == "barge breakdown"
