@@ -1,7 +1,7 @@
 // Turns time on demurrage into money.
 import ./minutes { Minutes }
 
-type Cents = Decimal(2)
+pub type Cents = Decimal(2)
 pub type Money = Cents where it >= 0
 
 pub table Per | minutes: Int {

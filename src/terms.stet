@@ -1,0 +1,175 @@
+// Reads a charter's terms from lines of the form `name = value`.
+import tzdata
+import unicode
+import zone { Zone }
+import ./charge { Rate }
+import ./event_log { Milestone }
+import ./input { Problem, Rejected }
+import ./laytime { Excuse }
+import ./minutes { Minutes }
+
+// Such as "6h after notice given".
+pub data Trigger { milestone: Milestone, delay: Minutes }
+
+pub data Terms {
+  barge: Text,
+  customer: Text?,
+  port_name: Text?,
+  port_zone: Zone,
+  allowance: Minutes,
+  rate: Rate,
+  clock_starts: List<Trigger>,  // at whichever of these is first
+  clock_stops: Milestone,
+  excuses: Map<Text, Excuse>,  // by cause
+}
+
+table Term           | label: Str           | is_required: Bool | may_repeat: Bool {
+  barge              | "barge"              | true              | false
+  customer           | "customer"           | false             | false
+  port_name          | "port"               | false             | false
+  time_zone          | "time zone"          | true              | false
+  allowance          | "laytime"            | true              | false
+  rate               | "rate"               | true              | false
+  clock_starts       | "clock starts"       | true              | false
+  clock_stops        | "clock stops"        | false             | false
+  excused_in_laytime | "excused in laytime" | false             | true
+  excused_throughout | "excused throughout" | false             | true
+  not_excused        | "not excused"        | false             | true
+}
+
+// The terms that have been read so far.
+type Draft {
+  first_lines: Map<Term, Int> = Map(),
+  barge: Text? = none,
+  customer: Text? = none,
+  port_name: Text? = none,
+  port_zone: Zone? = none,
+  allowance: Minutes? = none,
+  rate: Rate? = none,
+  clock_starts: List<Trigger>? = none,
+  clock_stops: Milestone = :work_finished,
+  excuses: Map<Text, Excuse> = Map(),
+}
+
+pub fn parse(text: Str) -> Terms {
+  var draft = Draft {}, problems = List<Problem>()
+  for index, untrimmed in text.trim_prefix("\u{feff}").lines() {
+    line = unicode.trim(untrimmed)
+    if line.is_empty() or line.starts_with("#") { continue }
+    draft.read_line(line, index + 1) catch problem {
+      problems.push(Problem { ..problem, line: index + 1 })
+    }
+  }
+
+  for term in Term.all {
+    if term.is_required and not draft.first_lines.has(term) {
+      problems.push(Problem { message: "'{term.label}' is missing" })
+    }
+  }
+
+  input.reject_if_any(problems)
+  draft.finish() else panic("each required term was read, or else reported")
+}
+
+fn Draft.read_line(edit self, line: Str, number: Int) {
+  (written_name, some(rest)) = line.cut('=') else fail Problem { message: "expected name = value" }
+  name = input.normalize(written_name)
+  term = Term.all.first_where(known => known.label == name) else {
+    known = Term.all.map(known => known.label).join(", ")
+    fail Problem { message: "'{name}' isn't a term: use {known}" }
+  }
+
+  first_line = @first_lines.get_or_insert(term, number)
+  if first_line != number and not term.may_repeat {
+    fail Problem { message: "'{name}' was already given on line {first_line}" }
+  }
+
+  value = unicode.trim(rest)
+  if value.is_empty() { fail Problem { message: "'{name}' has no value" } }
+  @set(term, value)
+}
+
+fn Draft.set(edit self, term: Term, value: Str) {
+  match term {
+    :barge => @barge = value
+    :customer => @customer = value
+    :port_name => @port_name = value
+    :time_zone => @port_zone =
+      tzdata.load(value) else fail expected(value, "a time zone such as Europe/Amsterdam")
+    :allowance => @allowance = minutes.parse_length(input.normalize(value))
+      else fail expected(value, "a length such as 36h or 1d 12h 30m")
+    :rate => @rate = Rate.parse(value)
+      else fail expected(value, "a rate such as 2400.00 EUR per day or 95 USD per hour")
+    :clock_starts => @clock_starts = parse_clock_start(input.normalize(value))
+      else fail expected(value, "a start such as 'at berthed' or '6h after notice given'")
+    :clock_stops => @clock_stops = parse_clock_stop(input.normalize(value))
+      else fail expected(value, "'at work finished' or 'at departed'")
+    :excused_in_laytime => @add_causes(value, :in_laytime)
+    :excused_throughout => @add_causes(value, :throughout)
+    :not_excused => @add_causes(value, :not_excused)
+  }
+}
+
+fn expected(value: Str, wanted: Str) -> Problem { Problem { message: "'{value}' isn't {wanted}" } }
+
+fn Draft.finish(self) -> Terms? {
+  Terms {
+    barge: try @barge,
+    customer: @customer,
+    port_name: @port_name,
+    port_zone: try @port_zone,
+    allowance: try @allowance,
+    rate: try @rate,
+    clock_starts: try @clock_starts,
+    clock_stops: @clock_stops,
+    excuses: @excuses,
+  }
+}
+
+fn parse_clock_start(text: Str) -> List<Trigger>? {
+  var triggers = List<Trigger>()
+  for part in text.split_text(" or ") { triggers.push(try parse_trigger(part)) }
+  triggers
+}
+
+fn parse_trigger(text: Str) -> Trigger? {
+  if text.strip_prefix("at ") is some(label) {
+    return Trigger { milestone: try Milestone.from_label(label), delay: 0 }
+  }
+
+  (delay, label) = text.cut_text(" after ")
+  Trigger { milestone: try Milestone.from_label(try label), delay: try minutes.parse_length(delay) }
+}
+
+table parse_clock_stop(text: Str) -> Milestone? {
+  "at work finished" => :work_finished
+  "at departed"      => :departed
+  else               => none
+}
+
+fn Draft.add_causes(edit self, list: Str, excuse: Excuse) {
+  for written in list.split(',') {
+    cause = input.normalize(written)
+    if cause.is_empty() { fail Problem { message: "the list has an empty cause" } }
+    if @excuses.has(cause) { fail Problem { message: "'{cause}' is listed twice" } }
+    if excuse is :throughout and is_weather_or_holiday(cause) {
+      fail Problem {
+        message: "'{cause}' can only be excused in laytime: weather and holidays count on demurrage",
+      }
+    }
+
+    @excuses[cause] = excuse
+  }
+}
+
+const weather_and_holiday_words: List<Text> = [
+  "weather", "rain", "rainfall", "drizzle", "shower", "snow", "snowfall", "sleet", "hail",
+  "blizzard", "frost", "ice", "fog", "mist", "wind", "gale", "squall", "swell", "storm",
+  "thunderstorm", "lightning", "hurricane", "typhoon", "cyclone", "holiday", "weekend",
+]
+
+fn is_weather_or_holiday(cause: Str) -> Bool {
+  unicode.split_where(cause, letter => not unicode.is_letter(letter)).any(word => {
+    weather_and_holiday_words.any(known => word == known or word == "{known}s")
+  })
+}

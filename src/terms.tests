@@ -1,0 +1,85 @@
+import ./helpers { least_terms, listed }
+
+fn problems_in(text: Str) -> List<Text> {
+  _ = parse(text) catch e { return listed(e.problems) }
+  []
+}
+
+test "reads every term" {
+  terms = parse("""
+    \u{feff}# Charter 17
+
+    Barge = Heron #2
+    customer = Maas Grain BV
+    port = Rotterdam
+    time  zone = Europe/Amsterdam
+    laytime=1d 12h
+    rate = 2400.50 EUR per day
+    clock starts = 6h after Notice Given or at work started
+    clock stops = at departed
+    excused in laytime = Rain, high wind
+    excused in laytime = strike
+    excused throughout = barge breakdown
+    not excused = crane breakdown
+    """)
+  expect terms.barge == "Heron #2"
+  expect terms.customer == "Maas Grain BV" and terms.port_name == "Rotterdam"
+  expect terms.port_zone.name() == "Europe/Amsterdam"
+  expect terms.allowance == 36 * 60
+  expect terms.rate == Rate { amount: 2400.50, currency: "EUR", per: :day }
+  expect terms.clock_starts == [
+    Trigger { milestone: :notice_given, delay: 360 },
+    Trigger { milestone: :work_started, delay: 0 },
+  ]
+  expect terms.clock_stops == :departed
+  expect terms.excuses == Map<Text, Excuse>.of_pairs([
+    ("rain", :in_laytime),
+    ("high wind", :in_laytime),
+    ("strike", :in_laytime),
+    ("barge breakdown", :throughout),
+    ("crane breakdown", :not_excused),
+  ])
+}
+
+test "the clock stops when work finishes, unless the terms say otherwise" {
+  expect parse(least_terms).clock_stops == :work_finished
+}
+
+test "every bad or missing term is reported" {
+  text = """
+    time zone = Rotterdam
+    laytime = 36
+    laytime = 36h
+    rate = 2,400 EUR per day
+    clock starts = 6h after notice given or work started
+    clock stops = at berthed
+    customer =
+    port Rotterdam
+    """
+  expect problems_in(text) == [
+    "1: 'Rotterdam' isn't a time zone such as Europe/Amsterdam",
+    "2: '36' isn't a length such as 36h or 1d 12h 30m",
+    "3: 'laytime' was already given on line 2",
+    "4: '2,400 EUR per day' isn't a rate such as 2400.00 EUR per day or 95 USD per hour",
+    "5: '6h after notice given or work started' isn't a start such as 'at berthed' or "
+      + "'6h after notice given'",
+    "6: 'at berthed' isn't 'at work finished' or 'at departed'",
+    "7: 'customer' has no value",
+    "8: expected name = value",
+    "'barge' is missing",
+  ]
+  expect problems_in(least_terms + "excused = rain")[0].starts_with("6: 'excused' isn't a term")
+}
+
+test "a cause is listed only once" {
+  expect problems_in(least_terms + "excused in laytime = rain\nnot excused = Rain")
+    == ["7: 'rain' is listed twice"]
+  expect problems_in(least_terms + "not excused = rain,") == ["6: the list has an empty cause"]
+}
+
+test "weather and holidays can't be excused on demurrage" {
+  cause = each("weather", "heavy rain", "high winds", "fog/mist", "public holiday")
+  expect problems_in(least_terms + "excused throughout = {cause}")
+    == ["6: '{cause}' can only be excused in laytime: weather and holidays count on demurrage"]
+  expect problems_in(least_terms + "excused throughout = windlass repair, blocked drain") == []
+}
