@@ -1,0 +1,152 @@
+// Checks that a log's events make one consistent stay, and applies the charter's terms to them.
+import ./event_log { Entry, Milestone }
+import ./input { Problem }
+import ./laytime { Stay, Stoppage }
+import ./minutes { Minute }
+import ./terms { Terms }
+
+pub data Facts { milestones: Map<Milestone, Entry>, stay: Stay }
+
+// The entries may be in any order.
+pub fn establish(entries: [Entry], terms: Terms) -> Facts {
+  var problems = List<Problem>()
+  milestones = find_milestones(entries, edit problems)
+  check_present(milestones, terms, edit problems)
+  check_order(milestones, edit problems)
+  stoppages = find_stoppages(entries, terms, edit problems)
+  input.reject_if_any(problems)
+
+  // A notice period may outlast the work, and then the clock never runs.
+  clock_stops = time_of(terms.clock_stops, milestones)
+  var clock_starts = clock_stops
+  for trigger in terms.clock_starts {
+    clock_starts = min(clock_starts, time_of(trigger.milestone, milestones) + trigger.delay)
+  }
+
+  stay = Stay {
+    arrived: time_of(:arrived, milestones),
+    clock_starts,
+    clock_stops,
+    departed: time_of(:departed, milestones),
+    allowance: terms.allowance,
+    stoppages,
+  }
+
+  Facts { milestones, stay }
+}
+
+fn time_of(milestone: Milestone, milestones: Map<Milestone, Entry>) -> Minute {
+  milestones.get(milestone)?.time else panic("a log without a needed milestone is rejected")
+}
+
+fn find_milestones(entries: [Entry], edit problems: List<Problem>) -> Map<Milestone, Entry> {
+  var milestones = Map<Milestone, Entry>()
+  for entry in entries {
+    :reached(milestone) = entry.event else continue
+    if milestones.get(milestone) is some(first) {
+      problems.push(problem_at(entry, "'{milestone.label}' is already on line {first.line}"))
+    } else {
+      milestones[milestone] = entry
+    }
+  }
+
+  milestones
+}
+
+fn check_present(milestones: Map<Milestone, Entry>, terms: Terms, edit problems: List<Problem>) {
+  for milestone in Milestone.all {
+    if milestones.has(milestone) { continue }
+    need = if milestone is :arrived | :departed {
+      "every stay has one"
+    } else if terms.clock_starts.any(trigger => trigger.milestone == milestone) {
+      "the terms start the clock by it"
+    } else if terms.clock_stops == milestone {
+      "the terms stop the clock by it"
+    } else {
+      continue
+    }
+
+    problems.push(Problem { message: "the event '{milestone.label}' is missing, and {need}" })
+  }
+}
+
+// Notice may be given before or after berthing, so it has a sequence of its own.
+const sequences: List<List<Milestone>> = [
+  [:arrived, :berthed, :work_started, :work_finished, :departed],
+  [:arrived, :notice_given, :work_finished, :departed],
+]
+
+fn check_order(milestones: Map<Milestone, Entry>, edit problems: List<Problem>) {
+  for sequence in sequences {
+    logged = sequence.filter(milestone => milestones.has(milestone))
+    for index in 1..logged.size {
+      (first, second) = (logged[index - 1], logged[index])
+      if milestones[second].time >= milestones[first].time { continue }
+      message = "'{second.label}' is earlier than '{first.label}' on line {milestones[first].line}"
+      problems.push_unique(problem_at(milestones[second], message))
+    }
+  }
+}
+
+// The entries for one cause, in order of time.
+type CauseEntries { starts: List<Entry> = [], ends: Deque<Entry> = Deque() }
+
+fn find_stoppages(entries: [Entry], terms: Terms, edit problems: List<Problem>) -> List<Stoppage> {
+  var by_cause = Map<Text, CauseEntries>()
+  for entry in entries.sorted_by(entry => entry.time) {
+    match entry.event {
+      :began(cause) => by_cause.get_or_insert(cause, CauseEntries {}).starts.push(entry)
+      :ended(cause) => by_cause.get_or_insert(cause, CauseEntries {}).ends.push_back(entry)
+      :reached(_) | :remark => {}
+    }
+  }
+
+  var stoppages = List<Stoppage>()
+  for cause, logged in by_cause {
+    spans = pair_up(cause, logged.starts, logged.ends, edit problems)
+    if terms.excuses.get(cause) is some(excuse) {
+      for (from, to) in spans { stoppages.push(Stoppage { from, to, cause, excuse }) }
+    } else {
+      message =
+        "the terms don't list '{cause}' as excused in laytime, excused throughout or not excused"
+      problems.push(Problem { line: logged.starts.first()?.line else logged.ends[0].line, message })
+    }
+  }
+
+  stoppages.sorted_by(stoppage => (stoppage.from, stoppage.cause[..]))
+}
+
+// Matches each start with an end that's no later than the next start.
+fn pair_up(
+  cause: Str,
+  starts: [Entry],
+  take ends: Deque<Entry>,
+  edit problems: List<Problem>,
+) -> List<(Minute, Minute)> {
+  var spans = List<(Minute, Minute)>()
+  no_start = "'{cause}' ends here, but wasn't under way"
+  for index, start in starts {
+    while ends.first() is some(end) and end.time < start.time {
+      problems.push(problem_at(end, no_start))
+      _ = ends.pop_front()
+    }
+
+    end_time = ends.first()?.time else {
+      problems.push(problem_at(start, "'{cause}' begins here, but never ends"))
+      continue
+    }
+
+    if starts.get(index + 1) is some(next) and next.time < end_time {
+      message = "'{cause}' begins here, and again on line {next.line} without having ended"
+      problems.push(problem_at(start, message))
+    } else {
+      spans.push((start.time, end_time))
+      _ = ends.pop_front()
+    }
+  }
+
+  for end in ends { problems.push(problem_at(end, no_start)) }
+  spans
+}
+
+fn problem_at(entry: Entry, take message: Text) -> Problem { Problem { line: entry.line, message } }
