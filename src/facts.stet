@@ -103,7 +103,7 @@ fn find_stoppages(entries: [Entry], terms: Terms, edit problems: List<Problem>) 
 
   var stoppages = List<Stoppage>()
   for cause, logged in by_cause {
-    spans = pair_up(cause, logged.starts, logged.ends, edit problems)
+    spans = pair_up(cause, logged.starts, copy logged.ends, edit problems)
     if terms.excuses.get(cause) is some(excuse) {
       for (from, to) in spans { stoppages.push(Stoppage { from, to, cause, excuse }) }
     } else {

@@ -1,0 +1,171 @@
+// Lays out the statement as plain text.
+import unicode
+import zone { Zone }
+import ./charge { Money }
+import ./event_log { Milestone }
+import ./facts { Facts }
+import ./laytime { Excuse, Period, Stay, TimeSheet }
+import ./minutes { Minute, format_length }
+import ./terms { Terms, Trigger }
+
+pub fn render(terms: Terms, facts: Facts, sheet: TimeSheet, owed: Money) -> Text {
+  clock = PortClock.for_stay(facts.stay, terms.port_zone)
+  sections: List<Text> = [
+    "DEMURRAGE STATEMENT\n{terms_table(terms)}",
+    "EVENTS\n{events_table(facts, clock)}",
+    "STOPPAGES\n{stoppages_table(facts.stay, clock)}",
+    "PERIODS\n{periods_table(sheet, terms, clock)}",
+    "TOTALS\n{totals_table(facts.stay, sheet, clock)}",
+    amount_lines(terms, sheet, owed),
+  ]
+  sections.join("\n")
+}
+
+type PortClock { port_zone: Zone, shows_offset: Bool }
+
+// If the clocks change, the times need their offsets, or a period's length would look wrong.
+fn PortClock.for_stay(stay: Stay, port_zone: Zone) -> PortClock {
+  var first = stay.arrived, last = stay.departed
+  for stoppage in stay.stoppages {
+    first = min(first, stoppage.from)
+    last = max(last, stoppage.to)
+  }
+
+  PortClock { port_zone, shows_offset: minutes.clocks_change(first, last, port_zone) }
+}
+
+fn PortClock.show(self, minute: Minute) -> Text {
+  minutes.format_time(minute, @port_zone, @shows_offset)
+}
+
+fn terms_table(terms: Terms) -> Text {
+  var rows: List<List<Text>> = [["Barge", terms.barge]]
+  if terms.customer is some(customer) { rows.push(["Customer", customer]) }
+  if terms.port_name is some(name) { rows.push(["Port", name]) }
+
+  var clock_starts = terms.clock_starts.map(describe_trigger).join(" or ")
+  if terms.clock_starts.size > 1 { clock_starts += ", whichever is first" }
+  zone_name = terms.port_zone.name() else panic("the zone was loaded by its name")
+  rows.append([
+    ["Times", "{zone_name}, with lengths in elapsed hours:minutes"],
+    ["Laytime", format_length(terms.allowance)],
+    ["Rate", "{describe_rate(terms)}, charged by the minute"],
+    ["Clock starts", clock_starts],
+    ["Clock stops", "at {terms.clock_stops.label}"],
+  ])
+  unicode.format_table(rows, [])
+}
+
+fn describe_trigger(trigger: Trigger) -> Text {
+  if trigger.delay == 0 { return "at {trigger.milestone.label}" }
+  "{format_length(trigger.delay)} after {trigger.milestone.label}"
+}
+
+fn describe_rate(terms: Terms) -> Text {
+  "{describe_money(terms.rate.amount, terms)} per {terms.rate.per.name}"
+}
+
+fn describe_money(amount: Money, terms: Terms) -> Text {
+  "{amount.text().with_commas()} {terms.rate.currency}"
+}
+
+fn events_table(facts: Facts, clock: PortClock) -> Text {
+  var events = List<(Minute, Milestone)>()
+  for milestone in Milestone.all {
+    if facts.milestones.get(milestone) is some(entry) { events.push((entry.time, milestone)) }
+  }
+
+  var rows = List<List<Text>>()
+  for (time, milestone) in events.sorted_by(event => event.0) {
+    rows.push([clock.show(time), milestone.label])
+  }
+
+  unicode.format_table(rows, [])
+}
+
+fn stoppages_table(stay: Stay, clock: PortClock) -> Text {
+  if stay.stoppages.is_empty() { return "none\n" }
+  var rows: List<List<Text>> = [["From", "To", "Cause", "Under the charter"]]
+  for stoppage in stay.stoppages {
+    is_outside = stoppage.to <= stay.arrived or stoppage.from >= stay.departed
+    effect = if is_outside { "outside the stay" } else { describe_excuse(stoppage.excuse) }
+    rows.push([clock.show(stoppage.from), clock.show(stoppage.to), stoppage.cause, effect])
+  }
+
+  unicode.format_table(rows, [])
+}
+
+table describe_excuse(excuse: Excuse) -> Str {
+  :not_excused => "not excused"
+  :in_laytime  => "excused while laytime remains"
+  :throughout  => "excused throughout"
+}
+
+fn periods_table(sheet: TimeSheet, terms: Terms, clock: PortClock) -> Text {
+  var rows: List<List<Text>> = [
+    ["No.", "From", "To", "Status", "Laytime", "Demurrage", "Excused", "Reason"],
+  ]
+  for index, period in sheet.periods {
+    length = format_length(period.length())
+    status_and_lengths: List<Text> = match period.status {
+      :laytime => ["counted", length, "", ""]
+      :demurrage => ["counted", "", length, ""]
+      :before_clock | :stopped | :after_clock => ["excused", "", "", length]
+    }
+
+    times: List<Text> = ["{index + 1}", clock.show(period.from), clock.show(period.to)]
+    rows.push(times + status_and_lengths + [reason_for(period, terms)])
+  }
+
+  totals = [sheet.totals.laytime, sheet.totals.demurrage, sheet.totals.excused]
+  rows.push(["", "", "", "Total"] + totals.map(format_length))
+  unicode.format_table(rows, [:right, :left, :left, :left, :right, :right, :right])
+}
+
+// Says why the period has its status, and then why any other stoppage in it made no difference.
+fn reason_for(period: Period, terms: Terms) -> Text {
+  var excusing = List<Text>(), others = ""
+  for stoppage in period.stoppages {
+    if stoppage.stops_clock(period.laytime_left) {
+      excusing.push(stoppage.cause)
+    } else if stoppage.excuse is :in_laytime {
+      others += "; {stoppage.cause} no longer stops the clock"
+    } else {
+      others += "; {stoppage.cause} isn't excused"
+    }
+  }
+
+  reason: Text = match period.status {
+    :before_clock => "clock not started"
+    :laytime => "within laytime"
+    :demurrage => "on demurrage"
+    :stopped if excusing.size > 1 => "{excusing.join(" + ")} (deducted once)"
+    :stopped => excusing[0]
+    :after_clock => "clock stopped at {terms.clock_stops.label}"
+  }
+
+  reason + others
+}
+
+fn totals_table(stay: Stay, sheet: TimeSheet, clock: PortClock) -> Text {
+  totals = sheet.totals
+  first_charged = sheet.periods.first_where(period => period.status is :demurrage)
+  since: Text = if first_charged is some(period) { "from {clock.show(period.from)}" } else { "" }
+  unused = stay.allowance - totals.laytime
+  rows: List<List<Text>> = [
+    ["Whole stay", format_length(stay.departed - stay.arrived)],
+    ["Time excused", format_length(totals.excused)],
+    ["Time counted", format_length(totals.laytime + totals.demurrage)],
+    ["Laytime used", format_length(totals.laytime), "{format_length(unused)} left"],
+    ["On demurrage", format_length(totals.demurrage), since],
+  ]
+  unicode.format_table(rows, [:left, :right])
+}
+
+// Shows the sum in full, so that the other party can repeat it on a calculator.
+fn amount_lines(terms: Terms, sheet: TimeSheet, owed: Money) -> Text {
+  time = sheet.totals.demurrage.with_noun("minute", "minutes")
+  sum =
+    "{time} x {describe_money(terms.rate.amount, terms)} / {terms.rate.per.minutes.with_commas()}"
+  "AMOUNT OWED: {describe_money(owed, terms)}\n{sum}, rounded to two decimals with a half going up\n"
+}
