@@ -13,7 +13,7 @@ pub fn establish(entries: [Entry], terms: Terms) -> Facts {
   milestones = find_milestones(entries, edit problems)
   check_present(milestones, terms, edit problems)
   check_order(milestones, edit problems)
-  stoppages = find_stoppages(entries, terms, edit problems)
+  var stoppages = find_stoppages(entries, terms, edit problems)
   input.reject_if_any(problems)
 
   // A notice period may outlast the work, and then the clock never runs.
@@ -23,11 +23,15 @@ pub fn establish(entries: [Entry], terms: Terms) -> Facts {
     clock_starts = min(clock_starts, time_of(trigger.milestone, milestones) + trigger.delay)
   }
 
+  (arrived, departed) = (time_of(:arrived, milestones), time_of(:departed, milestones))
+  stoppages.append(terms.holidays.during(arrived, departed, terms.port_zone))
+  stoppages.sort_by(stoppage => (stoppage.from, stoppage.cause[..]))
+
   stay = Stay {
-    arrived: time_of(:arrived, milestones),
+    arrived,
     clock_starts,
     clock_stops,
-    departed: time_of(:departed, milestones),
+    departed,
     allowance: terms.allowance,
     stoppages,
   }
@@ -113,7 +117,7 @@ fn find_stoppages(entries: [Entry], terms: Terms, edit problems: List<Problem>) 
     }
   }
 
-  stoppages.sorted_by(stoppage => (stoppage.from, stoppage.cause[..]))
+  stoppages
 }
 
 // Matches each start with an end that's no later than the next start.

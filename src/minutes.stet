@@ -38,6 +38,15 @@ pub fn parse_time(text: Str, port_zone: Zone) -> Minute {
 
 fn moment_of(minute: Minute) -> Moment { Moment.from_seconds(minute * 60) }
 
+pub fn date_of(minute: Minute, port_zone: Zone) -> time.Date {
+  port_zone.to_local(moment_of(minute)).date
+}
+
+// Returns the day's first whole minute. Only the offsets of long ago have seconds to round.
+pub fn start_of_day(date: time.Date, port_zone: Zone) -> Minute {
+  port_zone.start_of_day(date).seconds().ceil_div(60)
+}
+
 pub fn format_time(minute: Minute, port_zone: Zone, with_offset: Bool) -> Text {
   port_zone.format(if with_offset { "%a %F %R %:z" } else { "%a %F %R" }, moment_of(minute))
 }

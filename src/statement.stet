@@ -13,7 +13,7 @@ pub fn render(terms: Terms, facts: Facts, sheet: TimeSheet, owed: Money) -> Text
   sections: List<Text> = [
     "DEMURRAGE STATEMENT\n{terms_table(terms)}",
     "EVENTS\n{events_table(facts, clock)}",
-    "STOPPAGES\n{stoppages_table(facts.stay, clock)}",
+    "STOPPAGES AND HOLIDAYS\n{stoppages_table(facts.stay, clock)}",
     "PERIODS\n{periods_table(sheet, terms, clock)}",
     "TOTALS\n{totals_table(facts.stay, sheet, clock)}",
     amount_lines(terms, sheet, owed),

@@ -4,6 +4,7 @@ import unicode
 import zone { Zone }
 import ./charge { Rate }
 import ./event_log { Milestone }
+import ./holidays { Holidays }
 import ./input { Problem, Rejected }
 import ./laytime { Excuse }
 import ./minutes { Minutes }
@@ -20,6 +21,7 @@ pub data Terms {
   rate: Rate,
   clock_starts: List<Trigger>,  // at whichever of these is first
   clock_stops: Milestone,
+  holidays: Holidays,
   excuses: Map<Text, Excuse>,  // by cause
 }
 
@@ -32,6 +34,7 @@ table Term           | label: Str           | is_required: Bool | may_repeat: Bo
   rate               | "rate"               | true              | false
   clock_starts       | "clock starts"       | true              | false
   clock_stops        | "clock stops"        | false             | false
+  holiday            | "holiday"            | false             | true
   excused_in_laytime | "excused in laytime" | false             | true
   excused_throughout | "excused throughout" | false             | true
   not_excused        | "not excused"        | false             | true
@@ -48,6 +51,7 @@ type Draft {
   rate: Rate? = none,
   clock_starts: List<Trigger>? = none,
   clock_stops: Milestone = :work_finished,
+  holidays: Holidays = Holidays.new(),
   excuses: Map<Text, Excuse> = Map(),
 }
 
@@ -104,6 +108,9 @@ fn Draft.set(edit self, term: Term, value: Str) {
       else fail expected(value, "a start such as 'at berthed' or '6h after notice given'")
     :clock_stops => @clock_stops = parse_clock_stop(input.normalize(value))
       else fail expected(value, "'at work finished' or 'at departed'")
+    :holiday => if not @holidays.add(value) {
+      fail expected(value, "one holiday, such as '2026-12-25 Christmas Day' or 'every Sunday'")
+    }
     :excused_in_laytime => @add_causes(value, :in_laytime)
     :excused_throughout => @add_causes(value, :throughout)
     :not_excused => @add_causes(value, :not_excused)
@@ -122,6 +129,7 @@ fn Draft.finish(self) -> Terms? {
     rate: try @rate,
     clock_starts: try @clock_starts,
     clock_stops: @clock_stops,
+    holidays: @holidays,
     excuses: @excuses,
   }
 }

@@ -55,6 +55,7 @@ test "every bad or missing term is reported" {
     clock stops = at berthed
     customer =
     port Rotterdam
+    holiday = Christmas
     """
   expect problems_in(text) == [
     "1: 'Rotterdam' isn't a time zone such as Europe/Amsterdam",
@@ -66,6 +67,7 @@ test "every bad or missing term is reported" {
     "6: 'at berthed' isn't 'at work finished' or 'at departed'",
     "7: 'customer' has no value",
     "8: expected name = value",
+    "9: 'Christmas' isn't one holiday, such as '2026-12-25 Christmas Day' or 'every Sunday'",
     "'barge' is missing",
   ]
   expect problems_in(least_terms + "excused = rain")[0].starts_with("6: 'excused' isn't a term")

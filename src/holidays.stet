@@ -1,0 +1,58 @@
+// The charter's holidays, each of which lasts from midnight to midnight on the port's clocks.
+import time { Date }
+import unicode
+import zone { Zone }
+import ./input
+import ./laytime { Stoppage }
+import ./minutes { Minute }
+
+table Weekday | number: Int | title: Str {
+  monday      | 1           | "Monday"
+  tuesday     | 2           | "Tuesday"
+  wednesday   | 3           | "Wednesday"
+  thursday    | 4           | "Thursday"
+  friday      | 5           | "Friday"
+  saturday    | 6           | "Saturday"
+  sunday      | 7           | "Sunday"
+}
+
+// What the statement calls each holiday, by its date or by the number of its weekday.
+pub type Holidays { dated: Map<Date, Text>, weekly: Map<Int, Text> }
+
+pub fn Holidays.new() -> Holidays { Holidays { dated: Map(), weekly: Map() } }
+
+// Adds one such as "2026-12-25 Christmas Day" or "every Sunday". Returns false if it's neither.
+pub fn Holidays.add(edit self, text: Str) -> Bool {
+  if input.normalize(text).strip_prefix("every ") is some(name) {
+    weekday = Weekday.from_name(name) else return false
+    @weekly[weekday.number] = "holiday ({weekday.title})"
+    return true
+  }
+
+  (first_word, rest) = unicode.split_prefix_where(text, letter => not letter.is_space())
+  date = Date.parse(first_word) else return false
+
+  // A second date would be meant as a list or a range, and mustn't pass for the holiday's name.
+  name = unicode.trim(rest)
+  if name.split_in(separators).any(word => Date.parse(word) is not none) { return false }
+  @dated[date] = if name.is_empty() { "holiday" } else { "holiday ({name})" }
+  true
+}
+
+const separators = ascii_set(" \t,;.")
+
+// Returns a stoppage for each holiday that overlaps the stay.
+pub fn Holidays.during(self, arrived: Minute, departed: Minute, port_zone: Zone) -> List<Stoppage> {
+  var stoppages = List<Stoppage>()
+  for date in minutes.date_of(arrived, port_zone).through(minutes.date_of(departed, port_zone)) {
+    cause = @dated.get(date) else @weekly.get(date.weekday()) else continue
+    next_date = date.plus_days(1) else panic("a stay ends well before the calendar does")
+    from = minutes.start_of_day(date, port_zone)
+    to = minutes.start_of_day(next_date, port_zone)
+    if from < departed {
+      stoppages.push(Stoppage { from, to, cause, excuse: :in_laytime })
+    }
+  }
+
+  stoppages
+}

@@ -1,0 +1,44 @@
+import tzdata
+
+// Gives each holiday in the stay as its start, its length and its name.
+fn found(lines: [Str], arrived: Str, departed: Str) -> List<Text> {
+  port_zone = tzdata.load("Europe/Amsterdam") else panic("the zone exists")
+  var holidays = Holidays.new()
+  for line in lines { expect holidays.add(line) }
+
+  from = minutes.parse_time(arrived, port_zone)
+  to = minutes.parse_time(departed, port_zone)
+  holidays.during(from, to, port_zone).map(day => {
+    start = minutes.format_time(day.from, port_zone, false)
+    "{start} {minutes.format_length(day.to - day.from)} {day.cause}"
+  })
+}
+
+test "a holiday is a whole day at the port, and a named one on a Sunday appears once" {
+  lines: List<Str> = ["every Sunday", "2026-12-20 Harbour Day", "2026-12-25", "2027-01-01"]
+  expect found(lines, "2026-12-20 23:59", "2026-12-27 00:01") == [
+    "Sun 2026-12-20 00:00 24:00 holiday (Harbour Day)",
+    "Fri 2026-12-25 00:00 24:00 holiday",
+    "Sun 2026-12-27 00:00 24:00 holiday (Sunday)",
+  ]
+}
+
+test "a holiday that only touches the stay is left out" {
+  expect found(["every sunday"], "2026-12-21 00:00", "2026-12-27 00:00") == []
+}
+
+test "a holiday is longer or shorter when the clocks change" {
+  expect found(["2026-03-29", "2026-10-25"], "2026-01-01 00:00", "2026-12-31 00:00")
+    == ["Sun 2026-03-29 00:00 23:00 holiday", "Sun 2026-10-25 00:00 25:00 holiday"]
+}
+
+test "a holiday can be at either end of the calendar" {
+  expect found(["9999-01-01"], "9998-12-31 23:58Z", "9998-12-31 23:59Z").size == 1
+  expect found(["0001-01-01"], "0001-01-01 00:00Z", "0001-01-01 00:01Z").size == 1
+}
+
+test "anything but one date or one weekday is refused" {
+  var holidays = Holidays.new()
+  expect not holidays.add(each("Christmas", "2026-02-30", "every day", "every Saturday, Sunday"))
+  expect not holidays.add("2026-12-25" + each(", ", " ", " to ", " Christmas, ") + "2026-12-26")
+}
