@@ -26,6 +26,14 @@ pub fn Rate.parse(text: Str) -> Rate? {
 // Charges by the minute, and rounds half a cent up. Returns none if the amount is too large to
 // hold.
 pub fn Rate.charge_for(self, time: Minutes) -> Money? {
+  // The amount is within half a cent of the exact one, and there always is one if that would fit.
+  spec exact_times_per = @amount.units * time
+  claim if result is some(owed) {
+    -@per.minutes < 2 * (owed.units * @per.minutes - exact_times_per) <= @per.minutes
+  }
+
+  claim if exact_times_per <= Int.max_value() * @per.minutes { result is not none }
+
   cents = try @amount.units.mul_div(time, @per.minutes, :half_up)
   Cents.units(cents)
 }

@@ -43,10 +43,42 @@ pub fn Stoppage.stops_clock(self, laytime_left: Int) -> Bool {
   }
 }
 
+// Each period has some length, and starts where the one before it ends.
+pub spec fn runs_unbroken(periods: [Period], from: Int, to: Int) -> Bool {
+  if periods.size == 0 { return from == to }
+  periods[0].from == from
+    and periods[periods.size - 1].to == to
+    and (every period in periods { period.from < period.to })
+    and (every i in 1..periods.size { periods[i - 1].to == periods[i].from })
+}
+
+pub spec fn adds_up(periods: [Period], totals: Totals) -> Bool {
+  totals.laytime == periods.sum(p => if p.status is :laytime { p.to - p.from } else { 0 })
+    and totals.demurrage == periods.sum(p => if p.status is :demurrage { p.to - p.from } else { 0 })
+    and totals.excused
+      == periods.sum(p => if p.status is :laytime | :demurrage { 0 } else { p.to - p.from })
+}
+
 pub fn divide(stay: Stay) -> TimeSheet {
+  // The periods cover the whole stay, once, and add up to the totals.
+  claim runs_unbroken(result.periods, stay.arrived, stay.departed)
+  claim adds_up(result.periods, result.totals)
+  claim result.totals.laytime + result.totals.demurrage + result.totals.excused
+    == stay.departed - stay.arrived
+
+  // Nobody gets more laytime than the charter allows, or is charged before it's all used.
+  claim result.totals.laytime <= stay.allowance
+  claim if result.totals.demurrage > 0 { result.totals.laytime == stay.allowance }
+
   var periods = List<Period>(), totals = Totals {}, sweep = Sweep.new(stay.stoppages)
   var now = stay.arrived
   while now < stay.departed {
+    invariant stay.arrived <= now <= stay.departed
+    invariant runs_unbroken(periods, stay.arrived, now) and adds_up(periods, totals)
+    invariant totals.laytime + totals.demurrage + totals.excused == now - stay.arrived
+    invariant totals.laytime <= stay.allowance
+    invariant if totals.demurrage > 0 { totals.laytime == stay.allowance }
+
     sweep.advance_to(now)
     period = period_from(now, stay, sweep, stay.allowance - totals.laytime)
     match period.status {
