@@ -59,12 +59,46 @@ pub spec fn adds_up(periods: [Period], totals: Totals) -> Bool {
       == periods.sum(p => if p.status is :laytime | :demurrage { 0 } else { p.to - p.from })
 }
 
+pub spec fn is_covered(stay: Stay, minute: Int, excuse: Excuse) -> Bool {
+  any stoppage in stay.stoppages {
+    stoppage.excuse == excuse and stoppage.from <= minute < stoppage.to
+  }
+}
+
+// The charter's rule for one minute, given how many were counted before it.
+pub spec fn status_of(stay: Stay, minute: Int, counted: Int) -> Status {
+  if minute < stay.clock_starts { return :before_clock }
+  if minute >= stay.clock_stops { return :after_clock }
+  if is_covered(stay, minute, :throughout) { return :stopped }
+  if counted >= stay.allowance { return :demurrage }
+  if is_covered(stay, minute, :in_laytime) { :stopped } else { :laytime }
+}
+
+// Applies that rule to each minute in turn.
+pub spec fn counted_before(stay: Stay, minute: Int) -> Int {
+  decreases minute - stay.arrived
+
+  if minute <= stay.arrived { return 0 }
+  counted = counted_before(stay, minute - 1)
+  if status_of(stay, minute - 1, counted) is :laytime | :demurrage { counted + 1 } else { counted }
+}
+
+pub spec fn follows_charter(period: Period, stay: Stay) -> Bool {
+  every minute in period.from..period.to {
+    period.status == status_of(stay, minute, counted_before(stay, minute))
+  }
+}
+
 pub fn divide(stay: Stay) -> TimeSheet {
   // The periods cover the whole stay, once, and add up to the totals.
   claim runs_unbroken(result.periods, stay.arrived, stay.departed)
   claim adds_up(result.periods, result.totals)
   claim result.totals.laytime + result.totals.demurrage + result.totals.excused
     == stay.departed - stay.arrived
+
+  // The result is the same as going through the stay a minute at a time.
+  claim every period in result.periods { follows_charter(period, stay) }
+  claim result.totals.demurrage == max(counted_before(stay, stay.departed) - stay.allowance, 0)
 
   // Nobody gets more laytime than the charter allows, or is charged before it's all used.
   claim result.totals.laytime <= stay.allowance
@@ -79,8 +113,13 @@ pub fn divide(stay: Stay) -> TimeSheet {
     invariant totals.laytime <= stay.allowance
     invariant if totals.demurrage > 0 { totals.laytime == stay.allowance }
 
+    invariant totals.laytime + totals.demurrage == counted_before(stay, now)
+    invariant every period in periods { follows_charter(period, stay) }
+    invariant sweep.tracks(stay.stoppages, now)
+
     sweep.advance_to(now)
     period = period_from(now, stay, sweep, stay.allowance - totals.laytime)
+    proof steady(stay, period.from, period.to, period.status)
     match period.status {
       :laytime => totals.laytime += period.length()
       :demurrage => totals.demurrage += period.length()
@@ -96,6 +135,15 @@ pub fn divide(stay: Stay) -> TimeSheet {
 
 // Returns the period that lasts from this minute until something next changes.
 fn period_from(from: Minute, stay: Stay, sweep: Sweep, laytime_left: Minutes) -> Period {
+  proved require sweep.is_at(stay.stoppages, from) and from < stay.departed
+  proved require laytime_left == max(stay.allowance - counted_before(stay, from), 0)
+  claim result.from == from and from < result.to <= stay.departed
+  claim every minute in from..result.to {
+    result.status == status_of(stay, minute, counted_before(stay, from))
+  }
+
+  claim if result.status is :laytime { result.to - from <= laytime_left }
+
   if from < stay.clock_starts {
     return Period {
       from,
@@ -126,6 +174,25 @@ fn period_from(from: Minute, stay: Stay, sweep: Sweep, laytime_left: Minutes) ->
 // Moves forward through time, and keeps track of which stoppages are in force.
 type Sweep { by_start: List<Stoppage>, begun: Size, in_force: List<Stoppage> }
 
+// Holds if the sweep can be advanced to `now`.
+spec fn Sweep.tracks(self, stoppages: [Stoppage], now: Int) -> Bool {
+  @begun <= @by_start.size
+    and (every stoppage in stoppages { @by_start.has(stoppage) })
+    and (every stoppage in @by_start { stoppages.has(stoppage) })
+    and (every i in 0..@by_start.size {
+      every j in i..@by_start.size { @by_start[i].from <= @by_start[j].from }
+    })
+    and (every i in 0..@begun { @by_start[i].to <= now or @in_force.has(@by_start[i]) })
+    and (every stoppage in @in_force { stoppages.has(stoppage) and stoppage.from <= now })
+}
+
+// Holds once it has been.
+spec fn Sweep.is_at(self, stoppages: [Stoppage], now: Int) -> Bool {
+  @tracks(stoppages, now)
+    and (every i in @begun..@by_start.size { now < @by_start[i].from })
+    and (every stoppage in @in_force { now < stoppage.to })
+}
+
 fn Sweep.new(stoppages: [Stoppage]) -> Sweep {
   Sweep { by_start: stoppages.sorted_by(stoppage => stoppage.from), begun: 0, in_force: [] }
 }
@@ -141,8 +208,30 @@ fn Sweep.advance_to(edit self, now: Minute) {
 
 // Returns when a stoppage next begins or ends, or `limit` if that's sooner.
 fn Sweep.next_change(self, limit: Minute) -> Minute {
+  claim result <= limit and every stoppage in @in_force { result <= stoppage.to }
+  claim if @begun < @by_start.size { result <= @by_start[@begun].from }
+
   var soonest = limit
   if @by_start.get(@begun) is some(next) { soonest = min(soonest, next.from) }
   for stoppage in @in_force { soonest = min(soonest, stoppage.to) }
   soonest
+}
+
+// While the rule's answer stays the same, the count grows by a minute each minute or not at all.
+proof fn steady(stay: Stay, from: Int, to: Int, status: Status) {
+  require stay.arrived <= from <= to
+  require every minute in from..to {
+    status == status_of(stay, minute, counted_before(stay, from))
+  }
+
+  require if status is :laytime { counted_before(stay, from) + to - from <= stay.allowance }
+  claim every minute in from..to {
+    status == status_of(stay, minute, counted_before(stay, minute))
+  }
+
+  claim counted_before(stay, to)
+    == counted_before(stay, from) + if status is :laytime | :demurrage { to - from } else { 0 }
+  decreases to - from
+
+  if from < to { steady(stay, from, to - 1, status) }
 }
