@@ -1,4 +1,6 @@
 // Divides a barge's stay into periods, and decides which of them count.
+part laytime_proofs
+
 import ./minutes { Minute, Minutes }
 
 // When the charter lets a stoppage stop the clock.
@@ -89,6 +91,12 @@ pub spec fn follows_charter(period: Period, stay: Stay) -> Bool {
   }
 }
 
+pub spec fn has_true_reasons(period: Period, stay: Stay) -> Bool {
+  every stoppage in period.stoppages {
+    stay.stoppages.has(stoppage) and stoppage.from <= period.from and period.to <= stoppage.to
+  }
+}
+
 pub fn divide(stay: Stay) -> TimeSheet {
   // The periods cover the whole stay, once, and add up to the totals.
   claim runs_unbroken(result.periods, stay.arrived, stay.departed)
@@ -98,7 +106,11 @@ pub fn divide(stay: Stay) -> TimeSheet {
 
   // The result is the same as going through the stay a minute at a time.
   claim every period in result.periods { follows_charter(period, stay) }
+  claim result.totals.laytime == min(counted_before(stay, stay.departed), stay.allowance)
   claim result.totals.demurrage == max(counted_before(stay, stay.departed) - stay.allowance, 0)
+
+  // A period's reasons are stoppages that lasted for all of it.
+  claim every period in result.periods { has_true_reasons(period, stay) }
 
   // Nobody gets more laytime than the charter allows, or is charged before it's all used.
   claim result.totals.laytime <= stay.allowance
@@ -115,6 +127,7 @@ pub fn divide(stay: Stay) -> TimeSheet {
 
     invariant totals.laytime + totals.demurrage == counted_before(stay, now)
     invariant every period in periods { follows_charter(period, stay) }
+    invariant every period in periods { has_true_reasons(period, stay) }
     invariant sweep.tracks(stay.stoppages, now)
 
     sweep.advance_to(now)
@@ -142,6 +155,7 @@ fn period_from(from: Minute, stay: Stay, sweep: Sweep, laytime_left: Minutes) ->
     result.status == status_of(stay, minute, counted_before(stay, from))
   }
 
+  claim has_true_reasons(result, stay)
   claim if result.status is :laytime { result.to - from <= laytime_left }
 
   if from < stay.clock_starts {
@@ -215,23 +229,4 @@ fn Sweep.next_change(self, limit: Minute) -> Minute {
   if @by_start.get(@begun) is some(next) { soonest = min(soonest, next.from) }
   for stoppage in @in_force { soonest = min(soonest, stoppage.to) }
   soonest
-}
-
-// While the rule's answer stays the same, the count grows by a minute each minute or not at all.
-proof fn steady(stay: Stay, from: Int, to: Int, status: Status) {
-  require stay.arrived <= from <= to
-  require every minute in from..to {
-    status == status_of(stay, minute, counted_before(stay, from))
-  }
-
-  require if status is :laytime { counted_before(stay, from) + to - from <= stay.allowance }
-  claim every minute in from..to {
-    status == status_of(stay, minute, counted_before(stay, minute))
-  }
-
-  claim counted_before(stay, to)
-    == counted_before(stay, from) + if status is :laytime | :demurrage { to - from } else { 0 }
-  decreases to - from
-
-  if from < to { steady(stay, from, to - 1, status) }
 }
