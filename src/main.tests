@@ -89,3 +89,75 @@ test "a reader that goes away ends the tool with 141" with scenarios {
     expect process.wait_for_exit(1m) == 141
   })
 }
+
+// Steps of five hours from Saturday 2026-12-05 00:00. There are few, so that events often coincide.
+type Step = Int where 0 <= it <= 14
+
+fn written(hour: Int) -> Text {
+  "2026-12-{(5 + hour / 24).zero_pad(2)} {(hour % 24).zero_pad(2)}:00"
+}
+
+// Returns the lines of one section of the statement, without its title.
+fn section(text: Str, title: Str) -> List<Text> {
+  lines = text.cut_text("\n{title}\n").1 else panic("the section is missing")
+  lines.cut_text("\n\n").0.lines().map(line => "{line}")
+}
+
+test "the other party can check every printed line against the log" (
+  milestones: [Step; 4],
+  spans: [[Step; 2]; 3],
+  allowance: Step,
+) {
+  [arrived, notice, finished, departed] = milestones.sorted().map(step => step * 5) else {
+    panic("there are four")
+  }
+
+  var log = "time,event,cause\n{written(departed)},departed,\n{written(arrived)},arrived,\n"
+    + "{written(notice)},notice given,\n{written(finished)},work finished,\n"
+  hours = spans.map(span => (min(span[0], span[1]) * 5, max(span[0], span[1]) * 5))
+  for index, cause in ["rain", "breakdown", "no trucks"] {
+    log += "{written(hours[index].0)},stoppage began,{cause}\n"
+    log += "{written(hours[index].1)},stoppage ended,{cause}\n"
+  }
+
+  charter = least_terms
+      .replace("10h", "{allowance}h")
+      .replace("at arrived", "2h after notice given")
+    + "holiday = every Sunday\nexcused in laytime = rain\nexcused throughout = breakdown\n"
+    + "not excused = no trucks"
+  text = build_statement(log, charter)
+
+  rows = section(text, "PERIODS")
+  var hour = arrived, counted = 0
+  for row in rows[1..rows.size - 1] {
+    [_, _, from_day, from_time, _, to_day, to_time, status, length, ..] = row.words().list() else {
+      panic("the row is too short")
+    }
+
+    expect "{from_day} {from_time}" == written(hour)
+    for _ in 0..(length.strip_suffix(":00")?.to_int() else panic("that's not whole hours")) {
+      in_force = hours.map(((from, to)) => from <= hour < to)
+      has_laytime = counted < allowance
+      is_excused = not (notice + 2 <= hour < finished)
+        or in_force[1]
+        or (has_laytime and (in_force[0] or 24 <= hour < 48))
+      expect status == if is_excused { "excused" } else { "counted" }
+
+      // A length ends where its column's heading does.
+      column = if is_excused { "Excused" } else if has_laytime { "Laytime" } else { "Demurrage" }
+      expect row[..rows[0].cut_text(column).0.size + column.size].ends_with(" {length}")
+      if not is_excused { counted += 1 }
+      hour += 1
+    }
+
+    expect "{to_day} {to_time}" == written(hour)
+  }
+
+  expect hour == departed
+  (used, over) = (min(counted, allowance), max(counted - allowance, 0))
+  excused = departed - arrived - counted
+  expect rows[rows.size - 1].words().list().join(" ") == "Total {used}:00 {over}:00 {excused}:00"
+  expect section(text, "TOTALS").map(line => "{line.words().get(2) else "missing"}")
+    == [departed - arrived, excused, counted, used, over].map(total => "{total}:00")
+  expect text.contains("AMOUNT OWED: {(over * 100).with_commas()}.00 EUR\n")
+}
