@@ -32,8 +32,10 @@ pub fn Holidays.add(edit self, text: Str) -> Bool {
   (first_word, rest) = unicode.split_prefix_where(text, letter => not letter.is_space())
   date = Date.parse(first_word) else return false
 
-  // A second date would be meant as a list or a range, and mustn't pass for the holiday's name.
+  // A time of day or a second date would be meant to change the holiday's length, so neither may
+  // pass for its name.
   name = unicode.trim(rest)
+  if name.has(':') { return false }
   if name.split_in(separators).any(word => Date.parse(word) is not none) { return false }
   @dated[date] = if name.is_empty() { "holiday" } else { "holiday ({name})" }
   true

@@ -40,5 +40,6 @@ test "a holiday can be at either end of the calendar" {
 test "anything but one date or one weekday is refused" {
   var holidays = Holidays.new()
   expect not holidays.add(each("Christmas", "2026-02-30", "every day", "every Saturday, Sunday"))
+  expect not holidays.add("2026-12-24 from 12:00")
   expect not holidays.add("2026-12-25" + each(", ", " ", " to ", " Christmas, ") + "2026-12-26")
 }
