@@ -18,3 +18,27 @@
 4. Weather and holidays stop the clock only while laytime remains. After that they count in full.
 5. The amount owed is the time on demurrage at the charter's rate, rounded once, to the cent.
 6. No statement is made from missing or contradictory events or terms. Nothing is guessed.
+
+## Other rules that a user would notice
+- The stay runs from `arrived` to `departed`. Time before the clock starts or after it stops is
+  shown as excused. If the clock would start after it stops, nothing counts.
+- Events must keep the order arrived, berthed, work started, work finished, departed, though they
+  may share a minute. Notice may be given at any time from arrival until work finishes.
+- Every event that `clock starts` names must be in the log, since a missing one might have been first.
+- A stoppage needs both its start and its end, and must end before the same cause begins again. Two
+  breakdowns at once need two causes.
+- Only the part of a stoppage that's inside the stay matters. One that's wholly outside is listed
+  as such.
+- A cause that the terms don't list is an error, so that a misspelling can't change the bill.
+- `excused throughout` refuses a cause that has a common English word for weather or a holiday in it,
+  such as rain, wind or ice. It can't recognize any other name for weather.
+- A holiday is excused even if work went on. Part of a day is logged as a stoppage instead.
+- A day that's given as a holiday twice is one holiday. It takes the name of its last dated line.
+- A day of laytime or demurrage is 24 elapsed hours, but a holiday is the port's calendar day, which
+  may have 23 or 25. If the clocks change, every time on the statement shows its offset from UTC.
+- Times must be on a whole minute, in the years 1 to 9998. `24:00` is the end of its day.
+- Case and spacing don't matter in events, causes, columns or the names of terms. A currency is three
+  capitals, and always has two decimals.
+- Unused laytime is shown, but earns the customer nothing.
+- Problems are reported in rounds: the terms, then the log's rows, then how its events fit together.
+  A line that isn't valid CSV hides the problems below it.
