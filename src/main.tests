@@ -1,6 +1,8 @@
 // These tests run the real main on a simulated machine.
+import random
 import server/scenarios { CommandResult, run_command, start_command }
 import ./helpers { least_terms }
+import ./model { Harbor, Voyage }
 
 const example_log: [u8] = embed "../example/log.csv"
 const example_terms: [u8] = embed "../example/terms.txt"
@@ -211,4 +213,25 @@ test "the other party can check every printed line against the log" (
   expect section(text, "TOTALS").map(line => "{line.words().get(2) else "missing"}")
     == [departed - arrived, excused, counted, used, over].map(total => "{total}:00")
   expect text.contains("AMOUNT OWED: {(over * 100).with_commas()}.00 EUR\n")
+}
+
+fn shuffled_log(take rows: List<Text>, seed: u64) -> Text {
+  var rng = random.new(seed)
+  rng.shuffle(edit rows)
+  "time,event,cause\n{rows.join("\n")}\n"
+}
+
+test "the whole statement is the one that a model works out a minute at a time" (
+  harbor: Harbor,
+  seed: u64,
+) {
+  voyage = Voyage.new(harbor, seed)
+  text = build_statement(shuffled_log(voyage.log_rows(), seed), voyage.terms_text())
+  expect text == voyage.statement()
+}
+
+test "a stoppage that began before the clocks changed brings the offsets with it" {
+  log = day_with_rain("29 01:00", "29 05:00").replace("00:00,arrived", "04:00,arrived")
+  text = build_statement(log, least_terms.replace("UTC", "Europe/Amsterdam") + "not excused = rain")
+  expect text.contains("Sun 2026-03-29 01:00 +01:00  Sun 2026-03-29 05:00 +02:00  rain")
 }

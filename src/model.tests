@@ -1,0 +1,288 @@
+// Makes up a stay, writes its two files, and works out its whole statement a minute at a time, as
+// the other party would. It shares no code with the program, and no time zone data.
+import random
+import unicode
+
+// Times are elapsed minutes since a Saturday began at the port. Offsets are minutes east of UTC.
+pub table Harbor | zone_name: Str | month: Str | saturday: Int | offset: Int | change: Int
+    | shift: Int {
+  utc              | "UTC"                 | "2026-12" | 5  | 0    | 0    | 0
+  spring           | "Europe/Amsterdam"    | "2026-03" | 28 | 60   | 1560 | 60
+  autumn           | "Europe/Amsterdam"    | "2026-10" | 24 | 120  | 1620 | -60
+  odd_offset       | "Asia/Kathmandu"      | "2026-12" | 5  | 345  | 0    | 0
+  half_hour_change | "Australia/Lord_Howe" | "2026-10" | 3  | 630  | 1560 | 30
+  skips_midnight   | "America/Santiago"    | "2026-09" | 5  | -240 | 1440 | 60
+  repeats_evening  | "America/Santiago"    | "2026-04" | 4  | -180 | 1440 | -60
+}
+
+table Cause | label: Str  | term: Str            | effect: Str {
+  breakdown | "breakdown" | "excused throughout" | "excused throughout"
+  fog       | "fog"       | "excused in laytime" | "excused while laytime remains"
+  no_trucks | "no trucks" | "not excused"        | "not excused"
+  rain      | "rain"      | "excused in laytime" | "excused while laytime remains"
+  strike    | "strike"    | "excused throughout" | "excused throughout"
+}
+
+const events: List<Text> = [
+  "arrived", "notice given", "berthed", "work started", "work finished", "departed",
+]
+
+// A stoppage or a holiday, and the statement's words for how the charter treats it.
+data Span { from: Int, to: Int, cause: Text, effect: Text }
+
+pub type Voyage {
+  harbor: Harbor,
+  times: List<Int>,  // of each of the events
+  logged: List<Span>,
+  allowance: Int,
+  triggers: List<(Int, Int)>,  // an event's index and a delay
+  stops_at: Int,               // an event's index
+  cents: Int,
+  is_hourly: Bool,
+  has_sundays_off: Bool,
+  feast_day: Int,  // counted from the Saturday
+}
+
+// Most are within a minute of one of a few instants, so that things often meet or nearly meet.
+fn draw(edit rng: random.Rng, slots: Int) -> Int {
+  if rng.below(8) == 0 { return rng.below(slots * 360) }
+  max(rng.below(slots) * 360 + [0, 0, 1, -1][rng.below(4)], 0)
+}
+
+pub fn Voyage.new(harbor: Harbor, seed: u64) -> Voyage {
+  var rng = random.new(seed)
+  var times = List.filled_by(4, _ => draw(edit rng, 3)).sorted()
+    + List.filled_by(2, _ => 720 + draw(edit rng, 8))
+  times.sort()
+  if rng.below(3) == 0 { times = times.map(time => time + 1440) }  // It arrives on the Sunday.
+  notice = times.remove(1 + rng.below(3))  // It may come after berthing, or after work starts.
+  times.insert(1, notice)
+
+  var logged = List<Span>()
+  for cause in Cause.all {
+    edges = List.filled_by(2 * rng.below(3), _ => draw(edit rng, 10)).sorted()
+    for pair in edges.chunks(2) {
+      logged.push(Span { from: pair[0], to: pair[1], cause: cause.label, effect: cause.effect })
+    }
+  }
+
+  Voyage {
+    harbor,
+    times,
+    logged,
+    allowance: draw(edit rng, 3),
+    triggers: List.filled_by(1 + rng.below(2), _ => (rng.below(4), draw(edit rng, 2))),
+    stops_at: 4 + rng.below(2),
+    cents: rng.below(500_000),
+    is_hourly: rng.below(2) == 0,
+    has_sundays_off: rng.below(2) == 0,
+    feast_day: rng.below(4) - 1,
+  }
+}
+
+fn Harbor.shift_at(self, minute: Int) -> Int {
+  if minute >= @change { @shift } else { 0 }
+}
+
+fn Harbor.day_of(self, minute: Int) -> Int { (minute + @shift_at(minute)) / 1440 }
+fn Harbor.date(self, day: Int) -> Text { "{@month}-{(@saturday + day).zero_pad(2)}" }
+
+fn Harbor.written(self, minute: Int, with_offset: Bool) -> Text {
+  text = "{@date(@day_of(minute))} {length((minute + @shift_at(minute)) % 1440).pad_start(5, '0')}"
+  offset = @offset + @shift_at(minute)
+  sign = if offset < 0 { "-" } else { "+" }
+  if with_offset { "{text} {sign}{length(offset.abs()).pad_start(5, '0')}" } else { text }
+}
+
+fn length(minutes: Int) -> Text { "{minutes / 60}:{(minutes % 60).zero_pad(2)}" }
+fn money(cents: Int) -> Text { "{(cents / 100).with_commas()}.{(cents % 100).zero_pad(2)}" }
+
+fn Voyage.unit(self) -> Str {
+  if @is_hourly { "hour" } else { "day" }
+}
+
+// The log's rows, without its heading. Only a time in the hour that repeats has an offset.
+pub fn Voyage.log_rows(self) -> List<Text> {
+  var rows = List<(Int, Text)>()
+  for index, time in @times { rows.push((time, "{events[index]},")) }
+  for span in @logged {
+    rows.push((span.from, "stoppage began,{span.cause}"))
+    rows.push((span.to, "stoppage ended,{span.cause}"))
+  }
+
+  rows.map(((time, event)) => {
+    repeats = @harbor.change + @harbor.shift <= time < @harbor.change - @harbor.shift
+    "{@harbor.written(time, repeats)},{event}"
+  })
+}
+
+pub fn Voyage.terms_text(self) -> Text {
+  starts = @triggers.map(((event, delay)) => "{delay}m after {events[event]}").join(" or ")
+  var lines: List<Text> = [
+    "barge = Heron",
+    "time zone = {@harbor.zone_name}",
+    "laytime = {@allowance / 60}h {@allowance % 60}m",
+    "rate = {money(@cents).replace(",", "")} USD per {@unit()}",
+    "clock starts = {starts}",
+    "clock stops = at {events[@stops_at]}",
+    "holiday = {@harbor.date(@feast_day)} Feast",
+  ]
+  if @has_sundays_off { lines.push("holiday = every Sunday") }
+  for cause in Cause.all { lines.push("{cause.term} = {cause.label}") }
+  lines.join("\n")
+}
+
+// The logged stoppages and the holidays, in the statement's order.
+fn Voyage.spans(self) -> List<Span> {
+  var spans = @logged
+  for day in @harbor.day_of(@times[0])..=@harbor.day_of(@times[5]) {
+    if day != @feast_day and not (day == 1 and @has_sundays_off) { continue }
+    cause = if day == @feast_day { "holiday (Feast)" } else { "holiday (Sunday)" }
+    var from = max(day * 1440 - 60, 0)
+    while @harbor.day_of(from) < day { from += 1 }
+    var to = from
+    while @harbor.day_of(to) == day { to += 1 }
+    if from < @times[5] {
+      spans.push(Span { from, to, cause, effect: Cause.rain.effect })
+    }
+  }
+
+  spans.sorted_by(span => (span.from, span.cause[..]))
+}
+
+type Column = laytime | demurrage | excused
+data Line { from: Int, to: Int, column: Column, reason: Text }
+
+// Decides one minute while the clock is running.
+fn judge(minute: Int, spans: [Span], has_laytime: Bool) -> (Column, Text) {
+  var excusing = List<Text>(), remarks = ""
+  for span in spans {
+    if not (span.from <= minute < span.to) { continue }
+    if span.effect == "not excused" {
+      remarks += "; {span.cause} isn't excused"
+    } else if span.effect == "excused throughout" or has_laytime {
+      excusing.push(span.cause)
+    } else {
+      remarks += "; {span.cause} no longer stops the clock"
+    }
+  }
+
+  match excusing.size {
+    0 if has_laytime => (:laytime, "within laytime{remarks}")
+    0 => (:demurrage, "on demurrage{remarks}")
+    1 => (:excused, "{excusing[0]}{remarks}")
+    else => (:excused, "{excusing.join(" + ")} (deducted once){remarks}")
+  }
+}
+
+// A line goes on until its reason changes, or a stoppage begins while the clock is running.
+fn Voyage.lines(self, spans: [Span]) -> List<Line> {
+  var lines = List<Line>(), counted = 0
+  for minute in @times[0]..@times[5] {
+    has_started = @triggers.any(((event, delay)) => @times[event] + delay <= minute)
+    has_stopped = minute >= @times[@stops_at]
+    verdict: (Column, Text) = if has_stopped {
+      (:excused, "clock stopped at {events[@stops_at]}")
+    } else if has_started {
+      judge(minute, spans, counted < @allowance)
+    } else {
+      (:excused, "clock not started")
+    }
+
+    (column, reason) = verdict
+    if column is not :excused { counted += 1 }
+    is_new = has_started and not has_stopped and spans.any(span => span.from == minute)
+    if is_new or lines.last()?.reason != reason {
+      lines.push(Line { from: minute, to: minute, column, reason })
+    }
+
+    lines[lines.size - 1].to += 1
+  }
+
+  lines
+}
+
+fn Voyage.show(self, minute: Int, with_offset: Bool) -> Text {
+  "{["Sat", "Sun", "Mon", "Tue"][@harbor.day_of(minute)]} {@harbor.written(minute, with_offset)}"
+}
+
+fn Voyage.heading(self) -> Text {
+  starts = @triggers.map(((event, delay)) => {
+    if delay == 0 { "at {events[event]}" } else { "{length(delay)} after {events[event]}" }
+  })
+
+  rows: List<List<Text>> = [
+    ["Barge", "Heron"],
+    ["Times", "{@harbor.zone_name}, with lengths in elapsed hours:minutes"],
+    ["Laytime", length(@allowance)],
+    ["Rate", "{money(@cents)} USD per {@unit()}, charged by the minute"],
+    [
+      "Clock starts",
+      starts.join(" or ") + if starts.size > 1 { ", whichever is first" } else { "" },
+    ],
+    ["Clock stops", "at {events[@stops_at]}"],
+  ]
+  unicode.format_table(rows, [])
+}
+
+fn Voyage.amount(self, minutes: Int) -> Text {
+  (per, divisor) = if @is_hourly { (60, "60") } else { (1440, "1,440") }
+  owed = (2 * minutes * @cents + per) / (2 * per)
+  time = "{minutes.with_commas()} {if minutes == 1 { "minute" } else { "minutes" }}"
+  "AMOUNT OWED: {money(owed)} USD\n"
+    + "{time} x {money(@cents)} USD / {divisor}, rounded to two decimals with a half going up\n"
+}
+
+pub fn Voyage.statement(self) -> Text {
+  (arrived, departed, spans) = (@times[0], @times[5], @spans())
+  printed = @times + spans.flat_map(span => [span.from, span.to])
+  offsets = printed.any(time => @harbor.shift_at(time) != @harbor.shift_at(arrived))
+
+  var event_rows = List<List<Text>>()
+  for index in [0, 1, 2, 3, 4, 5].sorted_by(index => @times[index]) {
+    event_rows.push([@show(@times[index], offsets), events[index]])
+  }
+
+  var span_rows: List<List<Text>> = [["From", "To", "Cause", "Under the charter"]]
+  for span in spans {
+    effect: Text = if span.from < departed and arrived < span.to {
+      span.effect
+    } else {
+      "outside the stay"
+    }
+
+    span_rows.push([@show(span.from, offsets), @show(span.to, offsets), span.cause, effect])
+  }
+
+  if spans.is_empty() { span_rows = [["none"]] }
+
+  var line_rows: List<List<Text>> = [
+    ["No.", "From", "To", "Status", "Laytime", "Demurrage", "Excused", "Reason"],
+  ]
+  var sums = [0, 0, 0], since = ""
+  for index, line in @lines(spans) {
+    (from, to) = (@show(line.from, offsets), @show(line.to, offsets))
+    status = if line.column is :excused { "excused" } else { "counted" }
+    var row: List<Text> = ["{index + 1}", from, to, status, "", "", "", line.reason]
+    row[4 + Int(line.column)] = length(line.to - line.from)
+    line_rows.push(row)
+    sums[Int(line.column)] += line.to - line.from
+    if line.column is :demurrage and since.is_empty() { since = "from {from}" }
+  }
+
+  line_rows.push(["", "", "", "Total", length(sums[0]), length(sums[1]), length(sums[2])])
+  total_rows: List<List<Text>> = [
+    ["Whole stay", length(departed - arrived)],
+    ["Time excused", length(sums[2])],
+    ["Time counted", length(sums[0] + sums[1])],
+    ["Laytime used", length(sums[0]), "{length(@allowance - sums[0])} left"],
+    ["On demurrage", length(sums[1]), since],
+  ]
+
+  "DEMURRAGE STATEMENT\n{@heading()}\n"
+    + "EVENTS\n{unicode.format_table(event_rows, [])}\n"
+    + "STOPPAGES AND HOLIDAYS\n{unicode.format_table(span_rows, [])}\n"
+    + "PERIODS\n"
+    + unicode.format_table(line_rows, [:right, :left, :left, :left, :right, :right, :right])
+    + "\nTOTALS\n{unicode.format_table(total_rows, [:left, :right])}\n{@amount(sums[1])}"
+}
