@@ -91,10 +91,26 @@ pub spec fn follows_charter(period: Period, stay: Stay) -> Bool {
   }
 }
 
+// While the clock runs, a period lists just the stoppages that are in force in each of its minutes,
+// and each as often as the stay has it. At other times it lists none.
 pub spec fn has_true_reasons(period: Period, stay: Stay) -> Bool {
-  every stoppage in period.stoppages {
-    stay.stoppages.has(stoppage) and stoppage.from <= period.from and period.to <= stoppage.to
-  }
+  if period.status is :before_clock | :after_clock { return period.stoppages.size == 0 }
+  is_permutation(period.stoppages, in_force_at(stay.stoppages, period.from))
+    and (every stoppage in period.stoppages {
+      stay.stoppages.has(stoppage) and stoppage.from <= period.from and period.to <= stoppage.to
+    })
+    and (every stoppage in stay.stoppages {
+      if stoppage.from < period.to and period.from < stoppage.to { period.stoppages.has(stoppage) }
+    })
+}
+
+pub spec fn in_force_at(stoppages: [Stoppage], minute: Int) -> [Stoppage] {
+  stoppages.filter(stoppage => stoppage.from <= minute < stoppage.to)
+}
+
+// The statement words its reasons by the laytime that a period says is left.
+pub spec fn knows_laytime_left(period: Period, stay: Stay) -> Bool {
+  period.laytime_left == max(stay.allowance - counted_before(stay, period.from), 0)
 }
 
 pub fn divide(stay: Stay) -> TimeSheet {
@@ -109,8 +125,9 @@ pub fn divide(stay: Stay) -> TimeSheet {
   claim result.totals.laytime == min(counted_before(stay, stay.departed), stay.allowance)
   claim result.totals.demurrage == max(counted_before(stay, stay.departed) - stay.allowance, 0)
 
-  // A period's reasons are stoppages that lasted for all of it.
+  // A period's reasons are the stoppages that were in force, and they lasted for all of it.
   claim every period in result.periods { has_true_reasons(period, stay) }
+  claim every period in result.periods { knows_laytime_left(period, stay) }
 
   // Nobody gets more laytime than the charter allows, or is charged before it's all used.
   claim result.totals.laytime <= stay.allowance
@@ -128,6 +145,7 @@ pub fn divide(stay: Stay) -> TimeSheet {
     invariant totals.laytime + totals.demurrage == counted_before(stay, now)
     invariant every period in periods { follows_charter(period, stay) }
     invariant every period in periods { has_true_reasons(period, stay) }
+    invariant every period in periods { knows_laytime_left(period, stay) }
     invariant sweep.tracks(stay.stoppages, now)
 
     sweep.advance_to(now)
@@ -155,7 +173,7 @@ fn period_from(from: Minute, stay: Stay, sweep: Sweep, laytime_left: Minutes) ->
     result.status == status_of(stay, minute, counted_before(stay, from))
   }
 
-  claim has_true_reasons(result, stay)
+  claim has_true_reasons(result, stay) and result.laytime_left == laytime_left
   claim if result.status is :laytime { result.to - from <= laytime_left }
 
   if from < stay.clock_starts {
@@ -191,13 +209,20 @@ type Sweep { by_start: List<Stoppage>, begun: Size, in_force: List<Stoppage> }
 // Holds if the sweep can be advanced to `now`.
 spec fn Sweep.tracks(self, stoppages: [Stoppage], now: Int) -> Bool {
   @begun <= @by_start.size
+    and is_permutation(@by_start, stoppages)
     and (every stoppage in stoppages { @by_start.has(stoppage) })
     and (every stoppage in @by_start { stoppages.has(stoppage) })
     and (every i in 0..@by_start.size {
       every j in i..@by_start.size { @by_start[i].from <= @by_start[j].from }
     })
+    and (every i in 0..@begun { @by_start[i].from <= now })
     and (every i in 0..@begun { @by_start[i].to <= now or @in_force.has(@by_start[i]) })
     and (every stoppage in @in_force { stoppages.has(stoppage) and stoppage.from <= now })
+    and (every stoppage: Stoppage {
+      if now < stoppage.to {
+        @in_force.count_of(stoppage) == @by_start[..@begun].count_of(stoppage)
+      }
+    })
 }
 
 // Holds once it has been.

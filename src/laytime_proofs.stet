@@ -12,6 +12,14 @@ pub proof fn excused_time_is_free(stay: Stay) {
   }
 }
 
+// The owner never loses time without being told why, and no counted period hides an excuse.
+pub proof fn stopped_time_has_a_reason(stay: Stay) {
+  claim every period in divide(stay).periods {
+    (period.status is :stopped)
+      == any stoppage in period.stoppages { stoppage.stops_clock(period.laytime_left) }
+  }
+}
+
 // From the instant that the allowance is used, weather and holidays cost the owner nothing.
 pub proof fn demurrage_ignores_weather(stay: Stay, expiry: Int, later: Int) {
   require stay.clock_starts <= expiry <= later <= stay.clock_stops
