@@ -43,8 +43,33 @@ pub fn Holidays.add(edit self, text: Str) -> Bool {
 
 const separators = ascii_set(" \t,;.")
 
+pub spec fn Holidays.includes(self, date: Date) -> Bool {
+  @dated.has(date) or @weekly.has(date.weekday())
+}
+
+// Holds if the stoppage runs from the start of that date to the start of the next.
+pub spec fn fills_day(stoppage: Stoppage, date: Date, port_zone: Zone) -> Bool {
+  date.plus_days(1) is some(next_date)
+    and stoppage.from == minutes.start_of_day(date, port_zone)
+    and stoppage.to == minutes.start_of_day(next_date, port_zone)
+}
+
 // Returns a stoppage for each holiday that overlaps the stay.
 pub fn Holidays.during(self, arrived: Minute, departed: Minute, port_zone: Zone) -> List<Stoppage> {
+  // Each is one of the charter's holidays, and stops the clock only while laytime remains.
+  claim every stoppage in result {
+    stoppage.excuse is :in_laytime
+      and any date: Date { @includes(date) and fills_day(stoppage, date, port_zone) }
+  }
+
+  // None is left out, from the date of arrival to the date of departure.
+  claim every date in minutes.date_of(arrived, port_zone)
+      .through(minutes.date_of(departed, port_zone)) {
+    if @includes(date) and minutes.start_of_day(date, port_zone) < departed {
+      any stoppage in result { fills_day(stoppage, date, port_zone) }
+    }
+  }
+
   var stoppages = List<Stoppage>()
   for date in minutes.date_of(arrived, port_zone).through(minutes.date_of(departed, port_zone)) {
     cause = @dated.get(date) else @weekly.get(date.weekday()) else continue
