@@ -1,4 +1,6 @@
 // Checks that a log's events make one consistent stay, and applies the charter's terms to them.
+part facts_rules
+
 import ./event_log { Entry, Milestone }
 import ./input { Problem }
 import ./laytime { Stay, Stoppage }
@@ -9,6 +11,11 @@ pub data Facts { milestones: Map<Milestone, Entry>, stay: Stay }
 
 // The entries may be in any order.
 pub fn establish(entries: [Entry], terms: Terms) -> Facts {
+  claim if succeeds { milestones_agree(entries, terms) }
+  claim if succeeds { holds_milestones(result.milestones, entries) }
+  claim if succeeds { has_logged_times(result.stay, entries, terms) }
+  claim if succeeds { result.stay.allowance == terms.allowance }
+
   var problems = List<Problem>()
   milestones = find_milestones(entries, edit problems)
   check_present(milestones, terms, edit problems)
@@ -44,8 +51,14 @@ fn time_of(milestone: Milestone, milestones: Map<Milestone, Entry>) -> Minute {
 }
 
 fn find_milestones(entries: [Entry], edit problems: List<Problem>) -> Map<Milestone, Entry> {
+  claim problems.is_empty() == ((old problems).is_empty() and has_no_repeats(entries))
+  claim if problems.is_empty() { holds_milestones(result, entries) }
+
   var milestones = Map<Milestone, Entry>()
-  for entry in entries {
+  for at, entry in entries {
+    invariant problems.is_empty() == ((old problems).is_empty() and has_no_repeats(entries[..at]))
+    invariant if problems.is_empty() { holds_milestones(milestones, entries[..at]) }
+
     :reached(milestone) = entry.event else continue
     if milestones.get(milestone) is some(first) {
       problems.push(problem_at(entry, "'{milestone.label}' is already on line {first.line}"))
@@ -58,6 +71,11 @@ fn find_milestones(entries: [Entry], edit problems: List<Problem>) -> Map<Milest
 }
 
 fn check_present(milestones: Map<Milestone, Entry>, terms: Terms, edit problems: List<Problem>) {
+  claim problems.is_empty()
+    == ((old problems).is_empty() and every milestone: Milestone {
+      if is_needed(milestone, terms) { milestones.has(milestone) }
+    })
+
   for milestone in Milestone.all {
     if milestones.has(milestone) { continue }
     need = if milestone is :arrived | :departed {
@@ -81,14 +99,33 @@ const sequences: List<List<Milestone>> = [
 ]
 
 fn check_order(milestones: Map<Milestone, Entry>, edit problems: List<Problem>) {
-  for sequence in sequences {
-    logged = sequence.filter(milestone => milestones.has(milestone))
-    for index in 1..logged.size {
-      (first, second) = (logged[index - 1], logged[index])
-      if milestones[second].time >= milestones[first].time { continue }
-      message = "'{second.label}' is earlier than '{first.label}' on line {milestones[first].line}"
-      problems.push_unique(problem_at(milestones[second], message))
-    }
+  claim problems.is_empty() == ((old problems).is_empty() and are_in_order(milestones))
+
+  for at, sequence in sequences {
+    invariant problems.is_empty()
+      == ((old problems).is_empty()
+        and every earlier in sequences[..at] { follows(milestones, earlier) })
+
+    check_sequence(sequence, milestones, edit problems)
+  }
+}
+
+fn check_sequence(
+  sequence: [Milestone],
+  milestones: Map<Milestone, Entry>,
+  edit problems: List<Problem>,
+) {
+  claim problems.is_empty() == ((old problems).is_empty() and follows(milestones, sequence))
+
+  logged = sequence.filter(milestone => milestones.has(milestone))
+  for index in 1..logged.size {
+    invariant problems.is_empty()
+      == ((old problems).is_empty() and follows(milestones, logged[..min(index, logged.size)]))
+
+    (first, second) = (logged[index - 1], logged[index])
+    if milestones[second].time >= milestones[first].time { continue }
+    message = "'{second.label}' is earlier than '{first.label}' on line {milestones[first].line}"
+    problems.push_unique(problem_at(milestones[second], message))
   }
 }
 
