@@ -1,7 +1,7 @@
 // Checks that a log's events make one consistent stay, and applies the charter's terms to them.
 part facts_rules
 
-import ./event_log { Entry, Milestone }
+import ./event_log { Entry, Event, Milestone }
 import ./input { Problem }
 import ./laytime { Stay, Stoppage }
 import ./minutes { Minute }
@@ -11,10 +11,21 @@ pub data Facts { milestones: Map<Milestone, Entry>, stay: Stay }
 
 // The entries may be in any order.
 pub fn establish(entries: [Entry], terms: Terms) -> Facts {
-  claim if succeeds { milestones_agree(entries, terms) }
+  // A log is refused if it's incomplete or contradictory, and never otherwise.
+  claim succeeds == (milestones_agree(entries, terms) and stoppages_agree(entries, terms))
+
+  // The stay is the one that the log and the terms describe.
   claim if succeeds { holds_milestones(result.milestones, entries) }
   claim if succeeds { has_logged_times(result.stay, entries, terms) }
   claim if succeeds { result.stay.allowance == terms.allowance }
+  claim if succeeds {
+    has_logged_stoppages(
+      result.stay,
+      entries,
+      terms,
+      terms.holidays.during(result.stay.arrived, result.stay.departed, terms.port_zone),
+    )
+  }
 
   var problems = List<Problem>()
   milestones = find_milestones(entries, edit problems)
@@ -132,9 +143,13 @@ fn check_sequence(
 // The entries for one cause, in order of time.
 type CauseEntries { starts: List<Entry> = [], ends: Deque<Entry> = Deque() }
 
-fn find_stoppages(entries: [Entry], terms: Terms, edit problems: List<Problem>) -> List<Stoppage> {
+fn group_by_cause(entries: [Entry]) -> Map<Text, CauseEntries> {
+  claim groups(result, entries)
+
   var by_cause = Map<Text, CauseEntries>()
-  for entry in entries.sorted_by(entry => entry.time) {
+  for at, entry in entries {
+    invariant groups(by_cause, entries[..at])
+
     match entry.event {
       :began(cause) => by_cause.get_or_insert(cause, CauseEntries {}).starts.push(entry)
       :ended(cause) => by_cause.get_or_insert(cause, CauseEntries {}).ends.push_back(entry)
@@ -142,19 +157,89 @@ fn find_stoppages(entries: [Entry], terms: Terms, edit problems: List<Problem>) 
     }
   }
 
+  by_cause
+}
+
+fn find_stoppages(entries: [Entry], terms: Terms, edit problems: List<Problem>) -> List<Stoppage> {
+  claim problems.is_empty() == ((old problems).is_empty() and stoppages_agree(entries, terms))
+  claim if problems.is_empty() {
+    (every stoppage in result { is_logged(stoppage, entries, terms) })
+      and every cause: Text { has_spells(result, entries, terms, cause) }
+  }
+
+  sorted = entries.sorted_by(entry => entry.time)
+  proof stable_sorts_agree(sorted, in_time_order(entries), entries, (a, b) => a.time < b.time)
+  by_cause = group_by_cause(sorted)
   var stoppages = List<Stoppage>()
   for cause, logged in by_cause {
-    spans = pair_up(cause, logged.starts, copy logged.ends, edit problems)
-    if terms.excuses.get(cause) is some(excuse) {
-      for (from, to) in spans { stoppages.push(Stoppage { from, to, cause, excuse }) }
-    } else {
-      message =
-        "the terms don't list '{cause}' as excused in laytime, excused throughout or not excused"
-      problems.push(Problem { line: logged.starts.first()?.line else logged.ends[0].line, message })
+    invariant problems.is_empty()
+      == ((old problems).is_empty()
+        and every done, _ in by_cause { _rest.has(done) or cause_agrees(entries, terms, done) })
+    invariant if problems.is_empty() {
+      every stoppage in stoppages { is_logged(stoppage, entries, terms) }
     }
+
+    invariant if problems.is_empty() {
+      every done, _ in by_cause {
+        _rest.has(done) or has_spells(stoppages, entries, terms, done)
+      }
+    }
+
+    prove by_cause.get(cause) == logged
+    prove logged.starts == with_event(sorted, :began(cause))
+    found = stoppages_for(cause, logged, terms, edit problems)
+    prove logged.starts == starts_of(entries, cause)
+      and logged.ends.items() == ends_of(entries, cause)
+    prove if problems.is_empty() { cause_agrees(entries, terms, cause) }
+    prove if problems.is_empty() {
+      every n, stoppage in found {
+        stoppage.cause == cause and is_nth(stoppage, entries, terms, n)
+      }
+    }
+
+    prove if problems.is_empty() { found.size == starts_of(entries, cause).size }
+    prove if problems.is_empty() {
+      every n in 0..found.size {
+        found[n].cause == cause and is_nth(found[n], entries, terms, n) and found.has(found[n])
+      }
+    }
+
+    prove if problems.is_empty() { has_spells(found, entries, terms, cause) }
+    proof keeps_spells(stoppages, found, entries, terms)
+    stoppages.append(found)
   }
 
   stoppages
+}
+
+fn stoppages_for(
+  cause: Text,
+  logged: CauseEntries,
+  terms: Terms,
+  edit problems: List<Problem>,
+) -> List<Stoppage> {
+  claim problems.is_empty()
+    == ((old problems).is_empty()
+      and take_turns(logged.starts, logged.ends.items())
+      and terms.excuses.has(cause))
+  claim if problems.is_empty() {
+    result.size == logged.starts.size and every n, stoppage in result {
+      stoppage.from == logged.starts[n].time
+        and stoppage.to == logged.ends.items()[n].time
+        and stoppage.cause == cause
+        and terms.excuses.get(cause) == stoppage.excuse
+    }
+  }
+
+  spans = pair_up(cause, logged.starts, copy logged.ends, edit problems)
+  excuse = terms.excuses.get(cause) else {
+    message =
+      "the terms don't list '{cause}' as excused in laytime, excused throughout or not excused"
+    problems.push(Problem { line: logged.starts.first()?.line else logged.ends[0].line, message })
+    return []
+  }
+
+  spans.map(((from, to)) => Stoppage { from, to, cause, excuse })
 }
 
 // Matches each start with an end that's no later than the next start.
@@ -164,10 +249,34 @@ fn pair_up(
   take ends: Deque<Entry>,
   edit problems: List<Problem>,
 ) -> List<(Minute, Minute)> {
+  claim problems.is_empty()
+    == ((old problems).is_empty() and take_turns(starts, (old ends).items()))
+  claim if problems.is_empty() {
+    result.size == starts.size
+      and every i in 0..result.size { result[i] == (starts[i].time, (old ends).items()[i].time) }
+  }
+
+  spec all_ends = ends.items()
+  spec was_fine = problems.is_empty()
   var spans = List<(Minute, Minute)>()
   no_start = "'{cause}' ends here, but wasn't under way"
   for index, start in starts {
+    invariant if was_fine and take_turns(starts, all_ends) { problems.is_empty() }
+    invariant if problems.is_empty() {
+      was_fine
+        and index <= all_ends.size
+        and ends.items() == all_ends[index..]
+        and spans.size == index
+        and every i in 0..index {
+          spans[i] == (starts[i].time, all_ends[i].time) and takes_its_turn(starts, all_ends, i)
+        }
+    }
+
+    spec was_fine_here = problems.is_empty()
     while ends.first() is some(end) and end.time < start.time {
+      invariant if was_fine and take_turns(starts, all_ends) { problems.is_empty() }
+      invariant if problems.is_empty() { was_fine_here and ends.items() == all_ends[index..] }
+
       problems.push(problem_at(end, no_start))
       _ = ends.pop_front()
     }

@@ -77,6 +77,90 @@ pub spec fn has_logged_times(stay: Stay, entries: [Entry], terms: Terms) -> Bool
     })
 }
 
+pub spec fn in_time_order(entries: [Entry]) -> [Entry] { entries.sorted_by(entry => entry.time) }
+
+pub spec fn with_event(entries: [Entry], event: Event) -> [Entry] {
+  entries.filter(entry => entry.event == event)
+}
+
+// The entries for one cause's starts, or for its ends, in order of time.
+pub spec fn starts_of(entries: [Entry], cause: Text) -> [Entry] {
+  with_event(in_time_order(entries), :began(cause))
+}
+
+pub spec fn ends_of(entries: [Entry], cause: Text) -> [Entry] {
+  with_event(in_time_order(entries), :ended(cause))
+}
+
+// Each start has an end, which is no earlier than it, and no later than the next start.
+pub spec fn take_turns(starts: [Entry], ends: [Entry]) -> Bool {
+  starts.size == ends.size and every i in 0..starts.size { takes_its_turn(starts, ends, i) }
+}
+
+pub spec fn takes_its_turn(starts: [Entry], ends: [Entry], i: Int) -> Bool {
+  0 <= i < min(starts.size, ends.size)
+    and starts[i].time <= ends[i].time
+    and (i + 1 == starts.size or ends[i].time <= starts[i + 1].time)
+}
+
+pub spec fn cause_agrees(entries: [Entry], terms: Terms, cause: Text) -> Bool {
+  take_turns(starts_of(entries, cause), ends_of(entries, cause))
+    and (starts_of(entries, cause).size == 0 or terms.excuses.has(cause))
+}
+
+// Every cause in the log is in the terms, and its starts and ends take turns.
+pub spec fn stoppages_agree(entries: [Entry], terms: Terms) -> Bool {
+  every cause: Text { cause_agrees(entries, terms, cause) }
+}
+
+// Holds if the stoppage is its cause's nth in the log, and has the excuse that the terms give it.
+pub spec fn is_nth(stoppage: Stoppage, entries: [Entry], terms: Terms, n: Int) -> Bool {
+  (starts, ends) = (starts_of(entries, stoppage.cause), ends_of(entries, stoppage.cause))
+  0 <= n < min(starts.size, ends.size)
+    and stoppage.from == starts[n].time
+    and stoppage.to == ends[n].time
+    and terms.excuses.get(stoppage.cause) == stoppage.excuse
+}
+
+pub spec fn is_logged(stoppage: Stoppage, entries: [Entry], terms: Terms) -> Bool {
+  any n in 0..starts_of(entries, stoppage.cause).size { is_nth(stoppage, entries, terms, n) }
+}
+
+// None of this cause's stoppages is left out.
+pub spec fn has_spells(stoppages: [Stoppage], entries: [Entry], terms: Terms, cause: Text) -> Bool {
+  every n in 0..starts_of(entries, cause).size {
+    any stoppage in stoppages {
+      stoppage.cause == cause and is_nth(stoppage, entries, terms, n)
+    }
+  }
+}
+
+// The stay has the log's stoppages and the holidays, and nothing else.
+pub spec fn has_logged_stoppages(
+  stay: Stay,
+  entries: [Entry],
+  terms: Terms,
+  holidays: [Stoppage],
+) -> Bool {
+  (every stoppage in stay.stoppages {
+    holidays.has(stoppage) or is_logged(stoppage, entries, terms)
+  })
+    and (every holiday in holidays { stay.stoppages.has(holiday) })
+    and (every cause: Text { has_spells(stay.stoppages, entries, terms, cause) })
+}
+
+spec fn groups(by_cause: Map<Text, CauseEntries>, entries: [Entry]) -> Bool {
+  every cause: Text {
+    starts = with_event(entries, :began(cause))
+    ends = with_event(entries, :ended(cause))
+    if by_cause.get(cause) is some(logged) {
+      logged.starts == starts and logged.ends.items() == ends and starts.size + ends.size > 0
+    } else {
+      starts.size == 0 and ends.size == 0
+    }
+  }
+}
+
 spec fn are_in_order(milestones: Map<Milestone, Entry>) -> Bool {
   every first: Milestone {
     every second: Milestone {
@@ -100,5 +184,13 @@ spec fn is_no_later(
     one.time <= other.time
   } else {
     true
+  }
+}
+
+proof fn keeps_spells(first: [Stoppage], second: [Stoppage], entries: [Entry], terms: Terms) {
+  claim every cause: Text {
+    if has_spells(first, entries, terms, cause) or has_spells(second, entries, terms, cause) {
+      has_spells(first + second, entries, terms, cause)
+    }
   }
 }
