@@ -1,9 +1,9 @@
 // Checks that a log's events make one consistent stay, and applies the charter's terms to them.
-part facts_rules
+part facts_rules, facts_proofs
 
 import ./event_log { Entry, Event, Milestone }
 import ./input { Problem }
-import ./laytime { Stay, Stoppage }
+import ./laytime { Excuse, Stay, Stoppage }
 import ./minutes { Minute }
 import ./terms { Terms }
 

@@ -186,11 +186,3 @@ spec fn is_no_later(
     true
   }
 }
-
-proof fn keeps_spells(first: [Stoppage], second: [Stoppage], entries: [Entry], terms: Terms) {
-  claim every cause: Text {
-    if has_spells(first, entries, terms, cause) or has_spells(second, entries, terms, cause) {
-      has_spells(first + second, entries, terms, cause)
-    }
-  }
-}
