@@ -23,6 +23,13 @@ pub fn Rate.parse(text: Str) -> Rate? {
   Rate { amount: try Money.of(try Cents.read(digits)), currency, per: try Per.from_name(unit) }
 }
 
+// Holds if `owed` is the exact charge for that many minutes, to the nearest cent with a half going
+// up.
+pub spec fn Rate.comes_to(self, time: Int, owed: Money) -> Bool {
+  unit = if @per is :hour { 60 } else { 24 * 60 }
+  -unit < 2 * (owed.units * unit - @amount.units * time) <= unit
+}
+
 // Charges by the minute, and rounds half a cent up. Returns none if the amount is too large to
 // hold.
 pub fn Rate.charge_for(self, time: Minutes) -> Money? {

@@ -85,6 +85,10 @@ pub spec fn counted_before(stay: Stay, minute: Int) -> Int {
   if status_of(stay, minute - 1, counted) is :laytime | :demurrage { counted + 1 } else { counted }
 }
 
+pub spec fn minutes_over(stay: Stay) -> Int {
+  max(counted_before(stay, stay.departed) - stay.allowance, 0)
+}
+
 pub spec fn follows_charter(period: Period, stay: Stay) -> Bool {
   every minute in period.from..period.to {
     period.status == status_of(stay, minute, counted_before(stay, minute))
@@ -123,7 +127,7 @@ pub fn divide(stay: Stay) -> TimeSheet {
   // The result is the same as going through the stay a minute at a time.
   claim every period in result.periods { follows_charter(period, stay) }
   claim result.totals.laytime == min(counted_before(stay, stay.departed), stay.allowance)
-  claim result.totals.demurrage == max(counted_before(stay, stay.departed) - stay.allowance, 0)
+  claim result.totals.demurrage == minutes_over(stay)
 
   // A period's reasons are the stoppages that were in force, and they lasted for all of it.
   claim every period in result.periods { has_true_reasons(period, stay) }

@@ -4,6 +4,7 @@
 import cli
 import io
 import printf
+import ./charge { Money }
 import ./event_log
 import ./facts
 import ./input { Problem, Rejected }
@@ -22,6 +23,17 @@ Options is cli.Cli { log as "LOG", terms as "TERMS" }
 type Refusal = bad_log(Rejected) | bad_terms(Rejected)
 
 fn build_statement(log_text: Str, terms_text: Str) -> Text {
+  // Whatever the two files are read as, the bill is for the minutes counted beyond the allowance.
+  claim if succeeds {
+    terms.parse(terms_text) returns charter
+      and event_log.parse(log_text, charter.port_zone) returns entries
+      and facts.establish(entries, charter) returns established
+      and any owed: Money {
+        charter.rate.comes_to(laytime.minutes_over(established.stay), owed)
+          and statement.bills(result, owed, charter.rate.currency)
+      }
+  }
+
   charter = terms.parse(terms_text) catch e { fail Refusal.bad_terms(e) }
   established = facts.establish(event_log.parse(log_text, charter.port_zone), charter) catch e {
     fail Refusal.bad_log(e)
@@ -45,6 +57,11 @@ fn print_problems(file: cli.File, rejected: Rejected) {
 }
 
 fn main() -> u8 {
+  // It prints a statement only if one was made, and then exits with 0 only if it's all printed.
+  claim before io.with_stdout(_) { build_statement returned _ }
+  claim every build_statement(_, _) returned made { result != 0 or io.printed() == made }
+  claim if build_statement failed _ { result == 1 and io.printed() == "" }
+
   options = cli.read<Options>("demurrage") catch e { return cli.report(e) }
   (log_text, terms_text) = (
     io.read_text(options.log.path()),

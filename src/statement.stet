@@ -8,7 +8,17 @@ import ./laytime { Excuse, Period, Stay, TimeSheet }
 import ./minutes { Minute, format_length }
 import ./terms { Terms, Trigger }
 
+// Holds if the text has the line that bills this amount.
+pub spec fn bills(text: [u8], owed: Money, currency: Str) -> Bool {
+  text.contains("AMOUNT OWED: {owed.text().with_commas()} {currency}\n")
+}
+
 pub fn render(terms: Terms, facts: Facts, sheet: TimeSheet, owed: Money) -> Text {
+  // A statement can't be made from another stay's periods, or bill anything but their demurrage.
+  proved require sheet == laytime.divide(facts.stay)
+  proved require terms.rate.comes_to(sheet.totals.demurrage, owed)
+  claim bills(result, owed, terms.rate.currency)
+
   clock = PortClock.for_stay(facts.stay, terms.port_zone)
   sections: List<Text> = [
     "DEMURRAGE STATEMENT\n{terms_table(terms)}",
@@ -164,6 +174,8 @@ fn totals_table(stay: Stay, sheet: TimeSheet, clock: PortClock) -> Text {
 
 // Shows the sum in full, so that the other party can repeat it on a calculator.
 fn amount_lines(terms: Terms, sheet: TimeSheet, owed: Money) -> Text {
+  claim bills(result, owed, terms.rate.currency)
+
   time = sheet.totals.demurrage.with_noun("minute", "minutes")
   sum =
     "{time} x {describe_money(terms.rate.amount, terms)} / {terms.rate.per.minutes.with_commas()}"
