@@ -54,8 +54,16 @@ type Draft {
   holidays: Holidays = Holidays.new(),
   excuses: Map<Text, Excuse> = Map(),
 }
+  claim limits_weather(@excuses)
+
+// No cause that's recognized as weather or a holiday can stop the clock on demurrage.
+pub spec fn limits_weather(excuses: Map<Text, Excuse>) -> Bool {
+  every cause, excuse in excuses { not (excuse is :throughout and is_weather_or_holiday(cause)) }
+}
 
 pub fn parse(text: Str) -> Terms {
+  claim if succeeds { limits_weather(result.excuses) }
+
   var draft = Draft {}, problems = List<Problem>()
   for index, untrimmed in text.trim_prefix("\u{feff}").lines() {
     line = unicode.trim(untrimmed)
@@ -171,9 +179,11 @@ fn Draft.add_causes(edit self, list: Str, excuse: Excuse) {
 }
 
 const weather_and_holiday_words: List<Text> = [
-  "weather", "rain", "rainfall", "drizzle", "shower", "snow", "snowfall", "sleet", "hail",
-  "blizzard", "frost", "ice", "fog", "mist", "wind", "gale", "squall", "swell", "storm",
-  "thunderstorm", "lightning", "hurricane", "typhoon", "cyclone", "holiday", "weekend",
+  "weather", "rain", "raining", "rainy", "rainfall", "rainstorm", "downpour", "drizzle", "shower",
+  "snow", "snowing", "snowy", "snowfall", "snowstorm", "sleet", "hail", "hailstorm", "blizzard",
+  "frost", "frosty", "ice", "icy", "fog", "foggy", "mist", "misty", "wind", "windy", "gust", "gale",
+  "squall", "swell", "storm", "stormy", "thunder", "thunderstorm", "lightning", "hurricane",
+  "typhoon", "cyclone", "tornado", "monsoon", "holiday", "weekend",
 ]
 
 fn is_weather_or_holiday(cause: Str) -> Bool {

@@ -85,3 +85,11 @@ test "weather and holidays can't be excused on demurrage" {
     == ["6: '{cause}' can only be excused in laytime: weather and holidays count on demurrage"]
   expect problems_in(least_terms + "excused throughout = windlass repair, blocked drain") == []
 }
+
+test "weather can't be excused on demurrage under another form of its name" {
+  cause = each("raining", "too windy", "foggy conditions", "snowstorm", "icy deck", "thunder")
+  expect problems_in(least_terms + "excused throughout = strike, {cause}")
+    == ["6: '{cause}' can only be excused in laytime: weather and holidays count on demurrage"]
+  expect problems_in(least_terms + "excused in laytime = {cause}") == []
+  expect problems_in(least_terms + "excused throughout = training, winding gear, police") == []
+}
