@@ -35,13 +35,21 @@ pub fn Holidays.add(edit self, text: Str) -> Bool {
   // A time of day or a second date would be meant to change the holiday's length, so neither may
   // pass for its name.
   name = unicode.trim(rest)
-  if name.has(':') { return false }
-  if name.split_in(separators).any(word => Date.parse(word) is not none) { return false }
+  if name.has(':') or has_joined_numbers(name) { return false }
   @dated[date] = if name.is_empty() { "holiday" } else { "holiday ({name})" }
   true
 }
 
-const separators = ascii_set(" \t,;.")
+// Such as 2026-12-26, 26/12 or 12.00.
+fn has_joined_numbers(name: [u8]) -> Bool {
+  for at in 2..name.size {
+    if name[at - 2].is_digit() and name[at - 1] is '-' | '/' | '.' and name[at].is_digit() {
+      return true
+    }
+  }
+
+  false
+}
 
 pub spec fn Holidays.includes(self, date: Date) -> Bool {
   @dated.has(date) or @weekly.has(date.weekday())

@@ -43,3 +43,12 @@ test "anything but one date or one weekday is refused" {
   expect not holidays.add("2026-12-24 from 12:00")
   expect not holidays.add("2026-12-25" + each(", ", " ", " to ", " Christmas, ") + "2026-12-26")
 }
+
+test "a second date or a time is refused, whatever is written around it" {
+  var holidays = Holidays.new()
+  rest = each("(until 2026-12-26)", "-2026-12-26", "Eve/2026-12-25 Day", "to 26/12", "from 12.00")
+  expect not holidays.add("2026-12-24 {rest}")
+  expect holidays.add(
+    "2026-05-05 " + each("5 May", "St. John's Eve", "Eid al-Fitr, day 2", "Day-1")
+  )
+}
