@@ -27,3 +27,8 @@ test "an unclear rate is refused" {
   expect owed("{amount} EUR per day", 1) == "bad rate"
   expect owed(each("5 per day", "5 EUR", "5 eur per day", "5 EUR per week"), 1) == "bad rate"
 }
+
+test "a rate with an odd currency, or any other words, is refused" {
+  expect owed("5 {each("EU", "EURO", "EUr", "E1R")} per day", 1) == "bad rate"
+  expect owed(each("5 EUR half day", "5 EUR per day plus tax"), 1) == "bad rate"
+}

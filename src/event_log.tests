@@ -44,3 +44,23 @@ test "every bad row is reported" {
     "6: this isn't valid CSV: a row has a different number of cells than the header",
   ]
 }
+
+test "a row with half an event is reported, and never skipped" {
+  (row, problem) = each(
+    (",stoppage began,rain", "'' isn't a date and time"),
+    (",,rain", "'' isn't a date and time"),
+    ("2026-12-01 08:00,,rain", "'' isn't an event"),
+    ("2026-12-01 08:00,,", "'' isn't an event"),
+    ("2026-12-01 08:00,stoppage ended,", "'stoppage ended' needs a cause"),
+    ("2026-12-01 08:00,work finished,rain", "only a stoppage has a cause"),
+  )
+  problems = problems_in("time,event,cause\n{row}\n")
+  expect problems.size == 1 and problems[0].starts_with("2: {problem}")
+}
+
+test "a log needs exactly one column of times" {
+  expect problems_in("event\narrived\n")
+    == ["1: the columns must be 'time' and 'event', and optionally 'cause' and 'note'"]
+  expect problems_in("time,event,Time\n")
+    == ["1: this isn't valid CSV: two columns have the same name"]
+}

@@ -52,3 +52,29 @@ test "a second date or a time is refused, whatever is written around it" {
     "2026-05-05 " + each("5 May", "St. John's Eve", "Eid al-Fitr, day 2", "Day-1")
   )
 }
+
+test "each weekday falls on its own date" {
+  index = each(0..7)
+  name = ["Monday", "Tuesday", "Wednesday", "Thursday", "Friday", "Saturday", "Sunday"][index]
+  expect found(["every {name}"], "2026-12-21 00:00", "2026-12-28 00:00")
+    == ["{name.first_bytes(3)} 2026-12-{21 + index} 00:00 24:00 holiday ({name})"]
+}
+
+test "holidays add up, and one that's given twice takes its last dated name" {
+  lines: List<Str> = [
+    "every Saturday",
+    "2026-12-25 Noel",
+    "2026-12-25 Christmas",
+    "every Friday",
+    "every Saturday",
+  ]
+  expect found(lines, "2026-12-21 00:00", "2026-12-28 00:00") == [
+    "Fri 2026-12-25 00:00 24:00 holiday (Christmas)",
+    "Sat 2026-12-26 00:00 24:00 holiday (Saturday)",
+  ]
+}
+
+test "a holiday of long ago starts on its own date, though the port's offset had seconds" {
+  expect found(["1890-01-02"], "1890-01-01 00:00Z", "1890-01-04 00:00Z")
+    == ["Thu 1890-01-02 00:00 24:00 holiday"]
+}

@@ -112,6 +112,14 @@ test "a bad log gives its problems, and no statement" with scenarios {
   })
 }
 
+test "a control character in a file never reaches the terminal" with scenarios {
+  with_files(day_in_port, least_terms + "holiday = \u{1b}[2J\rx", () => {
+    result = run_command("log.csv terms.txt")
+    expect result.exit_code == 1 and result.stdout == ""
+    expect result.stderr.starts_with("terms.txt:6: '\u{fffd}[2J\u{fffd}x' isn't one holiday")
+  })
+}
+
 test "an amount that's too large is refused" with scenarios {
   with_files(
     day_in_port,
@@ -234,4 +242,26 @@ test "a stoppage that began before the clocks changed brings the offsets with it
   log = day_with_rain("29 01:00", "29 05:00").replace("00:00,arrived", "04:00,arrived")
   text = build_statement(log, least_terms.replace("UTC", "Europe/Amsterdam") + "not excused = rain")
   expect text.contains("Sun 2026-03-29 01:00 +01:00  Sun 2026-03-29 05:00 +02:00  rain")
+}
+
+test "losing or repeating a row never gives a statement, unless it's one that nothing needs" (
+  harbor: Harbor,
+  seed: u64,
+) {
+  voyage = Voyage.new(harbor, seed)
+  (rows, charter) = (voyage.log_rows(), voyage.terms_text())
+  for index, row in rows {
+    expect build_statement(shuffled_log(rows + [row], seed), charter) fails :bad_log(_)
+
+    var fewer = copy rows
+    fewer.remove(index)
+    event = row.split(',').list()[1]
+    if event is "notice given" | "berthed" | "work started" | "work finished"
+        and not charter.contains(event) {
+      expect build_statement(shuffled_log(fewer, seed), charter).cut_text("STOPPAGES").1
+        == voyage.statement().cut_text("STOPPAGES").1
+    } else {
+      expect build_statement(shuffled_log(fewer, seed), charter) fails :bad_log(_)
+    }
+  }
 }

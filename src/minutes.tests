@@ -26,6 +26,7 @@ test "lengths are elapsed time, even when the clocks change" {
 test "a time that doesn't name one minute is refused" {
   expect at(each("", "2026-12-24", "2026-12-24 06", "24/12/2026 06:30")) fails :malformed
   expect at(each("2026-02-29 06:30", "2026-12-24 25:00", "2026-12-24 06:30 pm")) fails :malformed
+  expect at(each("2026-12-24 06+01:00", "2026-12-24T06Z")) fails :malformed
   expect at(each("2026-12-24 06:30:15", "2026-12-24 06:30:00.000000001")) fails :between_minutes
   expect at("2026-10-25 02:30") fails :repeated
   expect at("2026-03-29 02:30") fails :skipped

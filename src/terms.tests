@@ -93,3 +93,53 @@ test "weather can't be excused on demurrage under another form of its name" {
   expect problems_in(least_terms + "excused in laytime = {cause}") == []
   expect problems_in(least_terms + "excused throughout = training, winding gear, police") == []
 }
+
+test "each required term is missed if it's left out" {
+  lines = least_terms.lines()
+  left_out = lines[each(0..5)]
+  expect problems_in(least_terms.replace("{left_out}\n", ""))
+    == ["'{left_out.cut_text(" = ").0}' is missing"]
+}
+
+test "a second line never replaces a term" {
+  text = least_terms + "customer = Maas\nport = Rotterdam\nclock stops = at departed\n"
+  index = each(0..8)
+  line = text.lines()[index]
+  expect problems_in(text + line)
+    == ["9: '{line.cut_text(" = ").0}' was already given on line {index + 1}"]
+}
+
+test "causes add up over several lines" {
+  (name, excuse) = each(
+    ("excused in laytime", Excuse.in_laytime),
+    ("excused throughout", Excuse.throughout),
+    ("not excused", Excuse.not_excused),
+  )
+  expect parse(least_terms + "{name} = strike\n{name} = GRÈVE, no  trucks").excuses
+    == Map<Text, Excuse>.of_pairs([("strike", excuse), ("grève", excuse), ("no trucks", excuse)])
+}
+
+test "case doesn't matter in a length or an event, and a name may have any sign in it" {
+  terms = parse(least_terms.replace("10h", "10H") + "clock stops = At  Departed\nport = A = B")
+  expect terms.allowance == 600 and terms.clock_stops == :departed and terms.port_name == "A = B"
+}
+
+test "every way to start the clock is read, and one that's unclear refuses them all" {
+  starts = "at berthed or 1d after arrived or 90m after notice given"
+  expect parse(least_terms.replace("at arrived", starts)).clock_starts == [
+    Trigger { milestone: :berthed, delay: 0 },
+    Trigger { milestone: :arrived, delay: 1440 },
+    Trigger { milestone: :notice_given, delay: 90 },
+  ]
+
+  unclear = each("6 after berthed", "6h before berthed", "6h after", "6h", "at noon")
+  expect problems_in(least_terms.replace("at arrived", "at arrived or {unclear}")) == [
+    "5: 'at arrived or {unclear}' isn't a start such as 'at berthed' or '6h after notice given'",
+  ]
+}
+
+test "the commonest names for weather and holidays are all recognized" {
+  cause = each("snow", "hail", "frost", "ice", "fog", "gale", "storm", "lightning", "weekends")
+  expect problems_in(least_terms + "excused throughout = {cause}")
+    == ["6: '{cause}' can only be excused in laytime: weather and holidays count on demurrage"]
+}

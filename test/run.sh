@@ -29,3 +29,9 @@ test ! -s out
 
 expect_exit 2 "$PROGRAM" missing "$example/terms.txt"
 expect_text err 'no such file or folder'
+
+# A statement that couldn't be written mustn't pass for a finished one.
+if [ -c /dev/full ]; then
+  expect_exit 3 sh -c '"$@" > /dev/full' sh "$PROGRAM" "$example/log.csv" "$example/terms.txt"
+  expect_text err 'the statement is incomplete'
+fi
