@@ -67,7 +67,6 @@ fn find_milestones(entries: [Entry], edit problems: List<Problem>) -> Map<Milest
 
   var milestones = Map<Milestone, Entry>()
   for at, entry in entries {
-    invariant problems.is_empty() == ((old problems).is_empty() and has_no_repeats(entries[..at]))
     invariant if problems.is_empty() { holds_milestones(milestones, entries[..at]) }
 
     :reached(milestone) = entry.event else continue
@@ -164,7 +163,7 @@ fn find_stoppages(entries: [Entry], terms: Terms, edit problems: List<Problem>) 
   claim problems.is_empty() == ((old problems).is_empty() and stoppages_agree(entries, terms))
   claim if problems.is_empty() {
     (every stoppage in result { is_logged(stoppage, entries, terms) })
-      and every cause: Text { has_spells(result, entries, terms, cause) }
+      and every cause: Text { leaves_none_out(result, entries, terms, cause) }
   }
 
   sorted = entries.sorted_by(entry => entry.time)
@@ -181,16 +180,12 @@ fn find_stoppages(entries: [Entry], terms: Terms, edit problems: List<Problem>) 
 
     invariant if problems.is_empty() {
       every done, _ in by_cause {
-        _rest.has(done) or has_spells(stoppages, entries, terms, done)
+        _rest.has(done) or leaves_none_out(stoppages, entries, terms, done)
       }
     }
 
     prove by_cause.get(cause) == logged
-    prove logged.starts == with_event(sorted, :began(cause))
     found = stoppages_for(cause, logged, terms, edit problems)
-    prove logged.starts == starts_of(entries, cause)
-      and logged.ends.items() == ends_of(entries, cause)
-    prove if problems.is_empty() { cause_agrees(entries, terms, cause) }
     prove if problems.is_empty() {
       every n, stoppage in found {
         stoppage.cause == cause and is_nth(stoppage, entries, terms, n)
@@ -204,8 +199,7 @@ fn find_stoppages(entries: [Entry], terms: Terms, edit problems: List<Problem>) 
       }
     }
 
-    prove if problems.is_empty() { has_spells(found, entries, terms, cause) }
-    proof keeps_spells(stoppages, found, entries, terms)
+    prove if problems.is_empty() { leaves_none_out(found, entries, terms, cause) }
     stoppages.append(found)
   }
 
@@ -261,7 +255,6 @@ fn pair_up(
   var spans = List<(Minute, Minute)>()
   no_start = "'{cause}' ends here, but wasn't under way"
   for index, start in starts {
-    invariant if was_fine and take_turns(starts, all_ends) { problems.is_empty() }
     invariant if problems.is_empty() {
       was_fine
         and index <= all_ends.size

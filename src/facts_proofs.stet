@@ -64,14 +64,7 @@ proof fn counts_a_prefix(entries: [Entry], event: Event, minute: Int) {
     (listed[n].time <= minute) == (n < count_until(entries, event, minute))
   }
 
-  prove count_until(entries, event, minute) == count_until(in_time_order(entries), event, minute)
-  count_of_filter(in_time_order(entries), event, minute)
   sorted_count(listed, minute)
-}
-
-proof fn count_of_filter(entries: [Entry], event: Event, minute: Int) {
-  claim count_until(entries, event, minute)
-    == with_event(entries, event).count(entry => entry.time <= minute)
 }
 
 proof fn sorted_count(listed: [Entry], minute: Int) {
@@ -86,12 +79,4 @@ proof fn sorted_count(listed: [Entry], minute: Int) {
   decreases listed.size
 
   if listed.size > 0 { sorted_count(listed[..listed.size - 1], minute) }
-}
-
-proof fn keeps_spells(first: [Stoppage], second: [Stoppage], entries: [Entry], terms: Terms) {
-  claim every cause: Text {
-    if has_spells(first, entries, terms, cause) or has_spells(second, entries, terms, cause) {
-      has_spells(first + second, entries, terms, cause)
-    }
-  }
 }

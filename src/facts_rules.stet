@@ -127,7 +127,12 @@ pub spec fn is_logged(stoppage: Stoppage, entries: [Entry], terms: Terms) -> Boo
 }
 
 // None of this cause's stoppages is left out.
-pub spec fn has_spells(stoppages: [Stoppage], entries: [Entry], terms: Terms, cause: Text) -> Bool {
+pub spec fn leaves_none_out(
+  stoppages: [Stoppage],
+  entries: [Entry],
+  terms: Terms,
+  cause: Text,
+) -> Bool {
   every n in 0..starts_of(entries, cause).size {
     any stoppage in stoppages {
       stoppage.cause == cause and is_nth(stoppage, entries, terms, n)
@@ -146,7 +151,7 @@ pub spec fn has_logged_stoppages(
     holidays.has(stoppage) or is_logged(stoppage, entries, terms)
   })
     and (every holiday in holidays { stay.stoppages.has(holiday) })
-    and (every cause: Text { has_spells(stay.stoppages, entries, terms, cause) })
+    and (every cause: Text { leaves_none_out(stay.stoppages, entries, terms, cause) })
 }
 
 spec fn groups(by_cause: Map<Text, CauseEntries>, entries: [Entry]) -> Bool {
