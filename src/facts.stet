@@ -45,6 +45,8 @@ pub fn establish(entries: [Entry], terms: Terms) -> Facts {
   stoppages.append(terms.holidays.during(arrived, departed, terms.port_zone))
   stoppages.sort_by(stoppage => (stoppage.from, stoppage.cause[..]))
 
+  // A Stay's times are checked as it's made, and this shows that no accepted log can fail there.
+  prove arrived <= clock_starts <= clock_stops <= departed
   stay = Stay {
     arrived,
     clock_starts,
@@ -58,6 +60,8 @@ pub fn establish(entries: [Entry], terms: Terms) -> Facts {
 }
 
 fn time_of(milestone: Milestone, milestones: Map<Milestone, Entry>) -> Minute {
+  proved require milestones.has(milestone)
+
   milestones.get(milestone)?.time else panic("a log without a needed milestone is rejected")
 }
 
