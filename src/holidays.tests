@@ -66,11 +66,13 @@ test "holidays add up, and one that's given twice takes its last dated name" {
     "2026-12-25 Noel",
     "2026-12-25 Christmas",
     "every Friday",
+    "every Sunday",
     "every Saturday",
   ]
   expect found(lines, "2026-12-21 00:00", "2026-12-28 00:00") == [
     "Fri 2026-12-25 00:00 24:00 holiday (Christmas)",
     "Sat 2026-12-26 00:00 24:00 holiday (Saturday)",
+    "Sun 2026-12-27 00:00 24:00 holiday (Sunday)",
   ]
 }
 
