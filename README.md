@@ -46,18 +46,49 @@ to two decimals with a half going up. The zones' rules are built in, so rebuild 
 toolchain if the port's country changes its clock rules.
 
 ## What's proved, and what's tested
-Given a stay's times, allowance and stoppages, it's **proved** that:
-- The periods run from arrival to departure with no gap or overlap, and add up to the totals.
-- Each period has the status that it would get by going through the stay a minute at a time, and the
-  stoppages that it lists lasted for all of it.
+The proofs begin once the two files have been read into events and terms, and end at the periods,
+the totals and the printed amount. They cover every run that doesn't crash or run out of memory.
+
+**Proved of the log and the terms:**
+- A log's events are refused just when one that's needed is missing, one of the six that come once
+  is repeated or out of order, a cause's starts and ends don't take turns, or the terms don't list a
+  cause.
+- The stay runs from the logged arrival to the logged departure, with the terms' allowance. The
+  clock stops at the terms' event, and starts at the first of their starts, unless it has stopped by
+  then.
+- The stay has each of the log's stoppages, under the excuse that the terms give its cause, and has
+  nothing else but holidays. Whatever the order of the rows, a cause is in force in just those
+  minutes by which it has begun more often than it has ended.
+- The stay's holidays are whole days that the terms name, none is left out, and they're excused only
+  in laytime. Finding the port's date, and the instant at which its day starts, is only tested.
+- No cause that's recognized as weather is excused throughout. Recognizing one is only tested.
+
+**Proved of the periods:**
+- They run from arrival to departure with no gap or overlap, and add up to the totals.
+- Each has the status, and the laytime left, that it would get by going through the stay a minute at
+  a time.
+- While the clock runs, each lists all the stoppages in force and no others, and they lasted for all
+  of it. It's excused just when one of those stops the clock. Putting that into words is only
+  tested.
 - There's no demurrage until all the laytime is used. No minute is counted outside the clock's
   hours, or during a stoppage that's excused throughout.
 - Once laytime is used, a stoppage that's excused only in laytime no longer stops the clock.
 - One more stoppage never adds demurrage. It changes no total if its minutes are already covered by
   stoppages that are excused in the same way, or throughout.
-- The charge for a length of time is within half a cent of the exact amount.
 
-These are **only tested:** reading the two files, finding missing or contradictory events, time
-zones, finding the holidays and the clock's start, telling that a cause is weather, and printing the
-statement with its reasons and amount. One test makes up logs and checks every printed period and
-total against a separate model. Another runs the built program on nearly 100,000 stoppages.
+**Proved of the amount:**
+- The statement has an `AMOUNT OWED` line with the charge for the minutes counted beyond the
+  allowance, at the terms' rate, to the nearest cent with a half going up.
+- If either file is refused, the command prints no statement and exits with 1. If a statement is
+  made, it exits with 0 only after printing all of it.
+
+**Only tested:** reading the two files and refusing a bad row or term, time zones, the wording of
+problems, and all the rest of the printed text, including the periods' lines, their reasons, the
+totals and the sum under the amount. So is the rule that the stay lists each stoppage and holiday
+only once.
+- One test makes up stays and compares each whole statement with that of a separate model
+  (src/model.tests). They have times a minute apart, clock changes in several zones, repeated
+  stoppages, both kinds of holiday and both kinds of rate.
+- Another drops or repeats each row of those logs, and expects a refusal unless nothing needs the
+  row.
+- A script runs the built program on nearly 100,000 stoppages.
