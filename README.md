@@ -57,8 +57,8 @@ the totals and the printed amount. They cover every run that doesn't crash or ru
   clock stops at the terms' event, and starts at the first of their starts, unless it has stopped by
   then.
 - The stay has each of the log's stoppages, under the excuse that the terms give its cause, and has
-  nothing else but holidays. Whatever the order of the rows, a cause is in force in just those
-  minutes by which it has begun more often than it has ended.
+  nothing else but holidays. Whatever the order of the rows, a minute gets an excuse only from a
+  holiday or a cause that has by then begun more often than it has ended, and always does from those.
 - The stay's holidays are whole days that the terms name, none is left out, and they're excused only
   in laytime. Finding the port's date, and the instant at which its day starts, is only tested.
 - No cause that's recognized as weather is excused throughout. Recognizing one is only tested.
