@@ -265,3 +265,8 @@ test "losing or repeating a row never gives a statement, unless it's one that no
     }
   }
 }
+
+test "a range of times isn't billed as a time in another zone" {
+  log = day_in_port.replace("00:00,arrived", "00:00-02:00,arrived")
+  expect build_statement(log, least_terms) fails :bad_log(_)
+}
