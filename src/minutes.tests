@@ -42,3 +42,23 @@ test "lengths are read in days, hours and minutes" {
 
 expect format_length(0) == "0:00"
 expect format_length(36 * 60 + 5) == "36:05"
+
+type Hour = Int where 0 <= it <= 23
+
+test "a time that's typed with a dash after it is never moved on the port's clocks" (
+  from: Hour,
+  to: Hour,
+) {
+  name = each("Europe/Amsterdam", "UTC", "America/Chicago", "America/St_Johns")
+  port_zone = tzdata.load(name) else panic("the zone exists")
+  start = "2026-12-24 {from.zero_pad(2)}:00"
+  typed = start + each("-", " -", ":00-") + to.zero_pad(2) + each(":00", ":30", "00", "")
+  minute = parse_time(typed, port_zone) catch _ { return }
+  expect format_time(minute, port_zone, false) == "Thu {start}"
+}
+
+test "a port west of Greenwich can give its own offsets" {
+  chicago = tzdata.load("America/Chicago") else panic("the zone exists")
+  expect parse_time("2026-11-01 01:30-05:00", chicago) == at("2026-11-01 06:30Z")
+  expect parse_time("2026-11-01 01:30 -06:00", chicago) == at("2026-11-01 07:30Z")
+}
