@@ -39,6 +39,8 @@
 - A day of laytime or demurrage is 24 elapsed hours, but a holiday is the port's calendar day, which
   may have 23 or 25. If the clocks change, every time on the statement shows its offset from UTC.
 - Times must be on a whole minute, in the years 1 to 9998. `24:00` is the end of its day.
+- `06:00-08:00` looks like a range, so an offset with a minus sign must be the port's own, unless the
+  time is written with a T, as in `2026-12-24T06:00-08:00`. Any other offset is taken as given.
 - Case and spacing don't matter in events, causes, columns or the names of terms. A currency is three
   capitals, and always has two decimals.
 - Unused laytime is shown, but earns the customer nothing.

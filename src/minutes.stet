@@ -17,6 +17,7 @@ pub table BadTime | message: Str {
   repeated        | "came twice, as the clocks went back: add its offset from UTC, such as +01:00"
   skipped         | "never came, as the clocks went forward"
   off_calendar    | "is outside the years 1 to 9998"
+  like_a_range    | "looks like a range: give one time, or for another zone's, put a T after the date"
 }
 
 // Reads a time on the port's clocks, or one that has its own offset from UTC.
@@ -33,6 +34,14 @@ pub fn parse_time(text: Str, port_zone: Zone) -> Minute {
   // The margin means that every day of a stay has a start and an end, in any zone.
   if not (1 <= time.date(moment).year <= 9998) { fail BadTime.off_calendar }
   if moment.round_down(1m) != moment or parsed.extra_nanos != 0 { fail BadTime.between_minutes }
+
+  // "06:00-08:00" would pass for a time at UTC-8. That does no harm if it's the port's own offset,
+  // and nobody types a range after a T.
+  could_be_range = text[10] == ' ' and text.bytes[10..].has('-')
+  if could_be_range and parsed.offset != port_zone.offset_at(moment).seconds {
+    fail BadTime.like_a_range
+  }
+
   moment.seconds() / 60
 }
 

@@ -9,7 +9,7 @@ fn at(text: Str) -> Minute { parse_time(text, amsterdam()) }
 test "a time is on the port's clocks unless it has an offset" {
   expect at("1970-01-01 01:01") == 1
   expect at("1969-12-31T23:59Z") == -1
-  expect at("2026-12-24 06:30:00") == at("2026-12-24 00:30 -05:00")
+  expect at("2026-12-24 06:30:00") == at("2026-12-24T00:30-05:00")
   expect at("2026-12-24 24:00") == at("2026-12-25 00:00")
   expect format_time(at("2026-12-24 06:30"), amsterdam(), false) == "Thu 2026-12-24 06:30"
 }
@@ -28,6 +28,7 @@ test "a time that doesn't name one minute is refused" {
   expect at(each("2026-02-29 06:30", "2026-12-24 25:00", "2026-12-24 06:30 pm")) fails :malformed
   expect at(each("2026-12-24 06+01:00", "2026-12-24T06Z")) fails :malformed
   expect at(each("2026-12-24 06:30:15", "2026-12-24 06:30:00.000000001")) fails :between_minutes
+  expect at(each("2026-12-24 06:00-08:00", "2026-12-24 00:30 -05:00")) fails :like_a_range
   expect at("2026-10-25 02:30") fails :repeated
   expect at("2026-03-29 02:30") fails :skipped
   expect at(each("0000-01-01 00:00Z", "9999-12-31 23:59")) fails :off_calendar
