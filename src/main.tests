@@ -270,3 +270,16 @@ test "a range of times isn't billed as a time in another zone" {
   log = day_in_port.replace("00:00,arrived", "00:00-02:00,arrived")
   expect build_statement(log, least_terms) fails :bad_log(_)
 }
+
+test "ditto marks in the notes don't lose the stoppage between them" {
+  log = """
+    time,event,cause,note
+    2026-03-29 00:00,arrived,,by the agent
+    2026-03-29 01:00,work started,,"
+    2026-03-29 02:00,stoppage began,rain,
+    2026-03-29 04:00,stoppage ended,rain,"
+    2026-03-29 12:00,work finished,,
+    2026-03-29 12:00,departed,,
+    """
+  expect build_statement(log, least_terms + "excused in laytime = rain") fails :bad_log(_)
+}
