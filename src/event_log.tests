@@ -1,3 +1,4 @@
+import random
 import ./helpers { listed }
 
 fn problems_in(text: Str) -> List<Text> {
@@ -63,4 +64,34 @@ test "a log needs exactly one column of times" {
     == ["1: the columns must be 'time' and 'event', and optionally 'cause' and 'note'"]
   expect problems_in("time,event,Time\n")
     == ["1: this isn't valid CSV: two columns have the same name"]
+}
+
+type RowIndex = Int where 0 <= it <= 3
+
+test "a log that's accepted has an entry for each row, wherever quotes stray into its notes" (
+  opened: RowIndex,
+  closed: RowIndex,
+  seed: u64,
+) {
+  var order = [0, 1, 2, 3], rng = random.new(seed)
+  rng.shuffle(edit order)
+
+  events: List<Text> = ["Arrived", "stoppage began", "stoppage  ended", "remark"]
+  causes: List<Text> = ["", "rain", "rain", ""]
+  var notes: List<Text> = List.filled(4, each("", "hose 6"))
+  notes[opened] = "\"{notes[opened]}"
+  notes[closed] += "\""
+
+  var rows: List<List<Text>> = [columns]
+  for row in 0..4 {
+    rows.push(["2026-12-01 0{row}:00", events[row], causes[row], notes[row]])
+  }
+
+  lines = rows.map(cells => order.map(column => cells[column]).join(","))
+  entries = parse(lines.join(each("\n", "\r\n")), Zone.new_utc()) catch _ {
+    expect opened != closed
+    return
+  }
+
+  expect entries.map(entry => entry.line) == [2, 3, 4, 5]
 }
