@@ -27,6 +27,8 @@
 - Every event that `clock starts` names must be in the log, since a missing one might have been first.
 - A stoppage needs both its start and its end, and must end before the same cause begins again. Two
   breakdowns at once need two causes.
+- A note of several lines is refused if it has both a time and an event as a row would, since stray
+  quotes, such as ditto marks, would otherwise hide the rows between them.
 - Only the part of a stoppage that's inside the stay matters. One that's wholly outside is listed
   as such.
 - A cause that the terms don't list is an error, so that a misspelling can't change the bill.

@@ -1,5 +1,6 @@
 // Reads the rows of a port's event log, which is a CSV file.
 import csv
+import time { Date }
 import zone { Zone }
 import ./input { Problem, Rejected }
 import ./minutes { Minute }
@@ -24,6 +25,10 @@ pub type Event = reached(Milestone) | began(Text) | ended(Text) | remark
 pub data Entry { line: Int, time: Minute, event: Event }
 
 const columns: List<Text> = ["time", "event", "cause", "note"]
+const cell_ends = ascii_set(",\n")
+
+const event_names: List<Text> = Milestone.all.map(milestone => "{milestone.label}")
+  + ["stoppage began", "stoppage ended", "remark"]
 
 pub fn parse(text: Str, port_zone: Zone) -> List<Entry> {
   var entries = List<Entry>(), problems = List<Problem>()
@@ -59,14 +64,27 @@ fn read_rows(text: Str, port_zone: Zone, edit entries: List<Entry>, edit problem
 }
 
 fn parse_row(reader: csv.Reader, port_zone: Zone) -> Entry {
+  if reader.get("note") is some(note) and holds_a_row(note) {
+    fail Problem { message: "this note runs on into another row: look for a stray \" in it" }
+  }
+
   written_time = (reader.get("time") else panic("the header was checked")).trim()
-  time = minutes.parse_time(written_time, port_zone) catch reason {
+  minute = minutes.parse_time(written_time, port_zone) catch reason {
     fail Problem { message: "'{written_time}' {reason.message}" }
   }
 
   name = input.normalize(reader.get("event") else panic("the header was checked"))
   cause = input.normalize(reader.get("cause") else "")
-  Entry { line: reader.line, time, event: parse_event(name, cause) }
+  Entry { line: reader.line, time: minute, event: parse_event(name, cause) }
+}
+
+// Two stray quotes, such as ditto marks, make one note of all that's between them. Whatever the
+// order of the columns, that includes a line break, a row's time and a row's event.
+fn holds_a_row(note: Str) -> Bool {
+  if not note.has('\n') { return false }
+  cells = note.split_in(cell_ends).map(cell => input.normalize(cell))
+  cells.any(cell => Date.parse(cell.first_bytes(10)) is not none)
+    and cells.any(cell => event_names.has(cell))
 }
 
 fn parse_event(name: Str, cause: Str) -> Event {

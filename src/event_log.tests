@@ -95,3 +95,11 @@ test "a log that's accepted has an entry for each row, wherever quotes stray int
 
   expect entries.map(entry => entry.line) == [2, 3, 4, 5]
 }
+
+test "a note may have several lines, unless they read as a row" {
+  start = "time,event,note\n2026-12-01 08:00,remark,"
+  note = each("the tug\narrived", "agreed on\n2026-11-30, by phone", "2026-12-01 09:00,berthed")
+  expect problems_in("{start}\"{note}\"") == []
+  expect problems_in("{start}\"\n2026-12-01 09:00,berthed,\"")
+    == ["2: this note runs on into another row: look for a stray \" in it"]
+}
