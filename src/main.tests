@@ -283,3 +283,8 @@ test "ditto marks in the notes don't lose the stoppage between them" {
     """
   expect build_statement(log, least_terms + "excused in laytime = rain") fails :bad_log(_)
 }
+
+test "terms that can't start the clock before it stops give no statement" {
+  charter = least_terms.replace("at arrived", "at work finished")
+  expect build_statement(day_in_port, charter) fails :bad_terms(_)
+}
