@@ -4,6 +4,7 @@ import unicode
 import zone { Zone }
 import ./charge { Rate }
 import ./event_log { Milestone }
+import ./facts
 import ./holidays { Holidays }
 import ./input { Problem, Rejected }
 import ./laytime { Excuse }
@@ -63,6 +64,11 @@ pub spec fn limits_weather(excuses: Map<Text, Excuse>) -> Bool {
 
 pub fn parse(text: Str) -> Terms {
   claim if succeeds { limits_weather(result.excuses) }
+
+  // The terms never make every stay free by stopping the clock before it can start.
+  claim if succeeds {
+    any trigger in result.clock_starts { facts.must_precede(trigger.milestone, result.clock_stops) }
+  }
 
   var draft = Draft {}, problems = List<Problem>()
   for index, untrimmed in text.trim_prefix("\u{feff}").lines() {
