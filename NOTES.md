@@ -21,7 +21,8 @@
 
 ## Other rules that a user would notice
 - The stay runs from `arrived` to `departed`. Time before the clock starts or after it stops is
-  shown as excused. If the clock would start after it stops, nothing counts.
+  shown as excused. If a delay outlasts the work, nothing counts. But terms are refused unless they
+  start the clock by some event that comes before the one that stops it.
 - Events must keep the order arrived, berthed, work started, work finished, departed, though they
   may share a minute. Notice may be given at any time from arrival until work finishes.
 - Every event that `clock starts` names must be in the log, since a missing one might have been first.
@@ -46,5 +47,5 @@
 - Case and spacing don't matter in events, causes, columns or the names of terms. A currency is three
   capitals, and always has two decimals.
 - Unused laytime is shown, but earns the customer nothing.
-- Problems are reported in rounds: the terms, then the log's rows, then how its events fit together.
-  A line that isn't valid CSV hides the problems below it.
+- Problems are reported in rounds: the terms' lines, how the terms fit together, the log's rows, and
+  then how its events fit together. A line that isn't valid CSV hides the problems below it.

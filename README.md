@@ -61,6 +61,7 @@ the totals and the printed amount. They cover every run that doesn't crash or ru
   holiday or a cause that has by then begun more often than it has ended, and always does from those.
 - The stay's holidays are whole days that the terms name, none is left out, and they're excused only
   in laytime. Finding the port's date, and the instant at which its day starts, is only tested.
+- Accepted terms start the clock by at least one event that comes before the one that stops it.
 - No cause that's recognized as weather is excused throughout. Recognizing one is only tested.
 
 **Proved of the periods:**

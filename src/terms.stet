@@ -86,7 +86,17 @@ pub fn parse(text: Str) -> Terms {
   }
 
   input.reject_if_any(problems)
-  draft.finish() else panic("each required term was read, or else reported")
+  terms = draft.finish() else panic("each required term was read, or else reported")
+  can_start = terms.clock_starts.any(trigger => {
+    trigger.milestone != terms.clock_stops and trigger.milestone is not :departed
+  })
+
+  if not can_start {
+    message = "the clock can't start before it stops, at {terms.clock_stops.label}"
+    fail Rejected { problems: [Problem { line: draft.first_lines[:clock_starts], message }] }
+  }
+
+  terms
 }
 
 fn Draft.read_line(edit self, line: Str, number: Int) {

@@ -143,3 +143,18 @@ test "the commonest names for weather and holidays are all recognized" {
   expect problems_in(least_terms + "excused throughout = {cause}")
     == ["6: '{cause}' can only be excused in laytime: weather and holidays count on demurrage"]
 }
+
+test "terms are refused just when none of their starts comes before their stop" {
+  (start, stop, is_refused) = each(
+    ("at work finished", "work finished", true),
+    ("at departed or 1h after work finished", "work finished", true),
+    ("at departed", "departed", true),
+    ("at work finished", "departed", false),
+    ("at work finished or at berthed", "work finished", false),
+  )
+  problems = problems_in(least_terms.replace("at arrived", start) + "clock stops = at {stop}")
+  expect problems.is_empty() != is_refused
+  if is_refused {
+    expect problems == ["5: the clock can't start before it stops, at {stop}"]
+  }
+}
