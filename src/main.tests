@@ -288,3 +288,10 @@ test "terms that can't start the clock before it stops give no statement" {
   charter = least_terms.replace("at arrived", "at work finished")
   expect build_statement(day_in_port, charter) fails :bad_terms(_)
 }
+
+test "EST isn't taken for a port whose clocks never change" {
+  log = day_in_port.replace("03-29", "03-08")  // New York's clocks go forward that night.
+  expect build_statement(log, least_terms.replace("UTC", "America/New_York"))
+    .contains("AMOUNT OWED: 100.00 EUR\n")
+  expect build_statement(log, least_terms.replace("UTC", "EST")) fails :bad_terms(_)
+}
