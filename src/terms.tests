@@ -158,3 +158,22 @@ test "terms are refused just when none of their starts comes before their stop" 
     expect problems == ["5: the clock can't start before it stops, at {stop}"]
   }
 }
+
+test "whatever a port's time is called for short, it's refused or keeps that port's clocks" {
+  seasons = ["2026-01-15 00:00Z", "2026-07-15 00:00Z"].map(text => {
+    Moment.from_seconds(minutes.parse_time(text, Zone.new_utc()) * 60)
+  })
+
+  for place in tzdata.names() {
+    if not place.has('/') or place.starts_with("Etc/") { continue }
+    real = parse(least_terms.replace("UTC", place)).port_zone
+    winter = real.offset_at(seasons[0])
+    hours = winter.seconds / 3600
+    by_offset = if hours < 0 { "Etc/GMT{hours}" } else { "Etc/GMT+{hours}" }
+    for name in [winter.name, real.offset_at(seasons[1]).name, by_offset] {
+      terms = parse(least_terms.replace("UTC", name)) catch _ { continue }
+      expect seasons.map(moment => terms.port_zone.offset_at(moment).seconds)
+        == seasons.map(moment => real.offset_at(moment).seconds)
+    }
+  }
+}
