@@ -41,6 +41,8 @@
 - A day that's given as a holiday twice is one holiday. It takes the name of its last dated line.
 - A day of laytime or demurrage is 24 elapsed hours, but a holiday is the port's calendar day, which
   may have 23 or 25. If the clocks change, every time on the statement shows its offset from UTC.
+- A time zone can't be an abbreviation other than UTC, or have GMT in its name. Places that share EST,
+  CET or GMT differ on summer time.
 - Times must be on a whole minute, in the years 1 to 9998. `24:00` is the end of its day.
 - `06:00-08:00` looks like a range, so an offset with a minus sign must be the port's own, unless the
   time is written with a T, as in `2026-12-24T06:00-08:00`. Any other offset is taken as given.

@@ -123,7 +123,7 @@ fn Draft.set(edit self, term: Term, value: Str) {
     :customer => @customer = value
     :port_name => @port_name = value
     :time_zone => @port_zone =
-      tzdata.load(value) else fail expected(value, "a time zone such as Europe/Amsterdam")
+      parse_zone(value) else fail expected(value, "a time zone such as Europe/Amsterdam")
     :allowance => @allowance = minutes.parse_length(input.normalize(value))
       else fail expected(value, "a length such as 36h or 1d 12h 30m")
     :rate => @rate = Rate.parse(value)
@@ -156,6 +156,14 @@ fn Draft.finish(self) -> Terms? {
     holidays: @holidays,
     excuses: @excuses,
   }
+}
+
+// An abbreviation doesn't say whether the port has summer time, and the database's EST and GMT have
+// none. Its Etc/GMT+1 is an hour behind UTC.
+fn parse_zone(name: Str) -> Zone? {
+  is_abbreviation = name.size == 3 and name != "UTC"
+  if is_abbreviation or name.contains("GMT") { return none }
+  tzdata.load(name)
 }
 
 fn parse_clock_start(text: Str) -> List<Trigger>? {
