@@ -177,3 +177,8 @@ test "whatever a port's time is called for short, it's refused or keeps that por
     }
   }
 }
+
+test "a comment doesn't hide the term after a lone CR" {
+  text = least_terms + "# Clause 7\rclock stops = at departed\n"
+  expect problems_in(text) == ["6: this has a line break of an unusual kind: type it again"]
+}
