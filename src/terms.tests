@@ -182,3 +182,21 @@ test "a comment doesn't hide the term after a lone CR" {
   text = least_terms + "# Clause 7\rclock stops = at departed\n"
   expect problems_in(text) == ["6: this has a line break of an unusual kind: type it again"]
 }
+
+test "no kind of line break, after any line, loses a term" {
+  lines = (
+    least_terms
+      + "# Clause 7\nclock stops = at departed\nport = Rotterdam\nholiday = 2026-12-25 Noel\n"
+      + "holiday = every Sunday\nnot excused = strike\ncustomer = Maas"
+  ).lines().map(line => "{line}")
+  at = each(1..12)
+  line_break = each("\r\n", "\r", "\u{b}", "\u{c}", "\u{85}", "\u{2028}", "\u{2029}")
+  terms = parse(lines[..at].join("\n") + line_break + lines[at..].join("\n")) catch _ {
+    expect line_break != "\r\n"
+    return
+  }
+
+  expect terms.clock_stops == :departed and terms.port_name == "Rotterdam"
+  expect terms.holidays == parse(lines.join("\n")).holidays
+  expect terms.excuses.keys() == ["strike"] and terms.customer == "Maas"
+}
