@@ -48,6 +48,7 @@
   time is written with a T, as in `2026-12-24T06:00-08:00`. Any other offset is taken as given.
 - Case and spacing don't matter in events, causes, columns or the names of terms. A currency is three
   capitals, and always has two decimals.
+- Lines end with LF or CR LF. Any other kind of line break inside a line of the terms is refused.
 - Unused laytime is shown, but earns the customer nothing.
 - Problems are reported in rounds: the terms' lines, how the terms fit together, the log's rows, and
   then how its events fit together. A line that isn't valid CSV hides the problems below it.

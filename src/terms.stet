@@ -73,7 +73,6 @@ pub fn parse(text: Str) -> Terms {
   var draft = Draft {}, problems = List<Problem>()
   for index, untrimmed in text.trim_prefix("\u{feff}").lines() {
     line = unicode.trim(untrimmed)
-    if line.is_empty() or line.starts_with("#") { continue }
     draft.read_line(line, index + 1) catch problem {
       problems.push(Problem { ..problem, line: index + 1 })
     }
@@ -100,6 +99,17 @@ pub fn parse(text: Str) -> Terms {
 }
 
 fn Draft.read_line(edit self, line: Str, number: Int) {
+  if not (line.is_empty() or line.starts_with("#")) { @read_term(line, number) }
+
+  // An editor may show these as a new line, and a comment or a name would hide the term after one.
+  if line.chars.any(
+    letter => letter is '\r' | '\u{b}' | '\u{c}' | '\u{85}' | '\u{2028}' | '\u{2029}'
+  ) {
+    fail Problem { message: "this has a line break of an unusual kind: type it again" }
+  }
+}
+
+fn Draft.read_term(edit self, line: Str, number: Int) {
   (written_name, some(rest)) = line.cut('=') else fail Problem { message: "expected name = value" }
   name = input.normalize(written_name)
   term = Term.all.first_where(known => known.label == name) else {
