@@ -295,3 +295,10 @@ test "EST isn't taken for a port whose clocks never change" {
     .contains("AMOUNT OWED: 100.00 EUR\n")
   expect build_statement(log, least_terms.replace("UTC", "EST")) fails :bad_terms(_)
 }
+
+test "a cause is the same whether its accent is one character or two" {
+  log = day_with_rain("29 01:00", "29 02:00").replace("rain", "gre\u{300}ve")
+  charter = least_terms + "excused throughout = gr\u{e8}ve\n"
+  expect build_statement(log, charter).contains("AMOUNT OWED: 100.00 EUR\n")
+  expect build_statement(log, charter + "not excused = gre\u{300}ve") fails :bad_terms(_)
+}
