@@ -13,7 +13,8 @@ pub fn reject_if_any(problems: [Problem]) {
   fail Rejected { problems: problems.sorted_by(problem => problem.line else Int.max_value()) }
 }
 
-// Returns the form in which names are compared, so that case and spacing don't matter.
-pub fn normalize(name: Str) -> Text { unicode.words(unicode.lower(name)).join(" ") }
+// Returns the form in which names are compared, so that case, spacing and the encoding of accents
+// don't matter. A cause is printed in this form, which `unicode.name_key` would misspell.
+pub fn normalize(name: Str) -> Text { unicode.words(unicode.nfc(unicode.lower(name))).join(" ") }
 
 expect normalize(" Barge \t BREAKDOWN ") == "barge breakdown"
