@@ -56,6 +56,7 @@ type Draft {
   excuses: Map<Text, Excuse> = Map(),
 }
   claim limits_weather(@excuses)
+  claim @clock_stops is :work_finished | :departed
 
 // No cause that's recognized as weather or a holiday can stop the clock on demurrage.
 pub spec fn limits_weather(excuses: Map<Text, Excuse>) -> Bool {
