@@ -167,13 +167,16 @@ test "whatever a port's time is called for short, it's refused or keeps that por
   for place in tzdata.names() {
     if not place.has('/') or place.starts_with("Etc/") { continue }
     real = parse(least_terms.replace("UTC", place)).port_zone
+    expect real.name() == place
+
     winter = real.offset_at(seasons[0])
     hours = winter.seconds / 3600
     by_offset = if hours < 0 { "Etc/GMT{hours}" } else { "Etc/GMT+{hours}" }
     for name in [winter.name, real.offset_at(seasons[1]).name, by_offset] {
-      terms = parse(least_terms.replace("UTC", name)) catch _ { continue }
-      expect seasons.map(moment => terms.port_zone.offset_at(moment).seconds)
-        == seasons.map(moment => real.offset_at(moment).seconds)
+      text = least_terms.replace("UTC", name)
+      expect not problems_in(text).is_empty() or seasons.all(moment => {
+        parse(text).port_zone.offset_at(moment).seconds == real.offset_at(moment).seconds
+      })
     }
   }
 }
