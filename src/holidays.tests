@@ -80,3 +80,8 @@ test "a holiday of long ago starts on its own date, though the port's offset had
   expect found(["1890-01-02"], "1890-01-01 00:00Z", "1890-01-04 00:00Z")
     == ["Thu 1890-01-02 00:00 24:00 holiday"]
 }
+
+test "part of a day, or several days, isn't taken for one holiday's name" {
+  var holidays = Holidays.new()
+  expect not holidays.add("2026-12-24 " + each("half day", "from 12h00", "to 26", "(3 days)"))
+}
