@@ -85,3 +85,39 @@ test "part of a day, or several days, isn't taken for one holiday's name" {
   var holidays = Holidays.new()
   expect not holidays.add("2026-12-24 " + each("half day", "from 12h00", "to 26", "(3 days)"))
 }
+
+type OtherNumber = Int where 0 <= it <= 23
+
+test "no other day, hour or count passes for a name, however it's written" (number: OtherNumber) {
+  var holidays = Holidays.new()
+  before = each("", "Christmas ", "Christmas Day, ") + each("", "- ", "& ", "(+", "Dec ", "–")
+  after = each("", "th", "h", "h30", "00", " pm", " days)", " December", "–12–2026")
+  expect not holidays.add("2026-12-24 {before}{number}{after}")
+}
+
+test "no usual word for a holiday's length passes for its name, wherever it stands" {
+  var holidays = Holidays.new()
+  words = each(
+    "half day",
+    "Half-Day",
+    "½ day",
+    "from noon",
+    "after midday",
+    "morning only",
+    "AFTERNOON",
+    "pm",
+    "to Boxing Day",
+    "until Monday",
+    "through Sunday",
+    "two days",
+    "four hours",
+    "every year",
+  )
+  expect not holidays.add("2026-12-24 " + each("{words}", "Eve ({words})", "Eve, {words}"))
+}
+
+test "a name may repeat its own date, or number the days of a feast" {
+  var holidays = Holidays.new()
+  name = each("4th of July", "Independence Day 2026", "Saints Peter and Paul", "Fair (day 3)")
+  expect holidays.add("2026-07-04 {name}")
+}
