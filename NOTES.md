@@ -36,8 +36,9 @@
 - `excused throughout` refuses a cause that has a common English word for weather or a holiday in it,
   such as rain, windy or ice. It can't recognize any other name for weather.
 - A holiday is excused even if work went on. Part of a day is logged as a stoppage instead.
-- A holiday's name can't have a colon, or numbers joined as in `2026-12-26`, `26/12` or `12.00`, since
-  those look like a time or a second date. Other words, even "half day", are only its name.
+- A holiday's name is refused if it looks like a time, a second date or a length: if it has a colon, a
+  word such as half, noon, from, to or every, or a number other than its own day, its year or a feast's
+  "day 2". Any other words, even "and Boxing Day", are only its name.
 - A day that's given as a holiday twice is one holiday. It takes the name of its last dated line.
 - A day of laytime or demurrage is 24 elapsed hours, but a holiday is the port's calendar day, which
   may have 23 or 25. If the clocks change, every time on the statement shows its offset from UTC.

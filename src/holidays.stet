@@ -32,11 +32,37 @@ pub fn Holidays.add(edit self, text: Str) -> Bool {
   (first_word, rest) = unicode.split_prefix_where(text, letter => not letter.is_space())
   date = Date.parse(first_word) else return false
 
-  // A time of day or a second date would be meant to change the holiday's length, so neither may
-  // pass for its name.
   name = unicode.trim(rest)
-  if name.has(':') or has_joined_numbers(name) { return false }
+  if not is_only_a_name(input.normalize(name), date) { return false }
   @dated[date] = if name.is_empty() { "holiday" } else { "holiday ({name})" }
+  true
+}
+
+const brackets = ascii_set("()")
+
+const length_words: List<Text> = [
+  "half", "morning", "noon", "midday", "afternoon", "evening", "pm", "hours", "days", "from", "to",
+  "until", "till", "through", "every",
+]
+
+// A time of day, a second date or a count would be meant to change the holiday's length, so none
+// may pass for its name.
+fn is_only_a_name(name: Str, date: Date) -> Bool {
+  if name.has(':') or name.contains("½") or has_joined_numbers(name) { return false }
+  if input.plain_words(name).any(word => length_words.has(word)) { return false }
+
+  // A number may only repeat the date, as in "4th of July", or be a feast's "day 2".
+  words = name.words().list()
+  for at, word in words {
+    digits = unicode.trim_where(word, letter => not unicode.is_digit(letter))
+    if digits.is_empty() { continue }
+    number = digits.parse_digits(10) else return false
+    follows_day = word.contains("day-") or (at > 0 and words[at - 1].ends_with("day"))
+    is_feast_day =
+      follows_day and number <= 9 and word.trim_chars(brackets).trim_prefix("day-") == digits
+    if not (number == date.day or number == date.year or is_feast_day) { return false }
+  }
+
   true
 }
 

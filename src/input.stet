@@ -18,3 +18,8 @@ pub fn reject_if_any(problems: [Problem]) {
 pub fn normalize(name: Str) -> Text { unicode.words(unicode.nfc(unicode.lower(name))).join(" ") }
 
 expect normalize(" Barge \t BREAKDOWN ") == "barge breakdown"
+
+// Returns the runs of letters, so that a word is found whatever signs are next to it.
+pub fn plain_words(text: Str) -> List<Str> {
+  unicode.split_where(text, letter => not unicode.is_letter(letter))
+}

@@ -222,7 +222,7 @@ const weather_and_holiday_words: List<Text> = [
 ]
 
 fn is_weather_or_holiday(cause: Str) -> Bool {
-  unicode.split_where(cause, letter => not unicode.is_letter(letter)).any(word => {
+  input.plain_words(cause).any(word => {
     weather_and_holiday_words.any(known => word == known or word == "{known}s")
   })
 }
