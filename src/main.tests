@@ -302,3 +302,8 @@ test "a cause is the same whether its accent is one character or two" {
   expect build_statement(log, charter).contains("AMOUNT OWED: 100.00 EUR\n")
   expect build_statement(log, charter + "not excused = gre\u{300}ve") fails :bad_terms(_)
 }
+
+test "being rained off doesn't stop the clock on demurrage" {
+  log = day_with_rain("29 10:00", "29 12:00").replace("rain", "rained off")
+  expect build_statement(log, least_terms + "excused throughout = rained off") fails :bad_terms(_)
+}
