@@ -203,3 +203,28 @@ test "no kind of line break, after any line, loses a term" {
   expect terms.holidays == parse(lines.join("\n")).holidays
   expect terms.excuses.keys() == ["strike"] and terms.customer == "Maas"
 }
+
+test "weather and holidays are recognized in each form that English gives their names" {
+  forms = ["rain", "snow", "hail", "sleet", "storm", "thunder", "gust"].flat_map(
+    verb => ["s", "ed", "ing", "y"].map(ending => verb + ending)
+  )
+  compounds = ["wind", "sand", "dust", "ice"].map(kind => kind + "storm")
+    + ["fog", "ice", "snow", "wind", "weather"].map(kind => kind + "bound")
+  others: List<Text> = [
+    "iced", "icing", "drizzling", "freezing", "precipitation", "heatwave", "visibility", "waves",
+    "seas", "saturday", "sundays", "christmas", "easter",
+  ]
+
+  for word in forms + compounds + others {
+    for cause in [word, "stopped ({word})"] {
+      expect problems_in(least_terms + "excused throughout = {cause}")
+        == ["6: '{cause}' can only be excused in laytime: weather and holidays count on demurrage"]
+    }
+  }
+}
+
+test "a cause that only looks like weather can be excused throughout" {
+  causes =
+    "grain spill, drained tank, wheelhouse window, heating coil, sea valve, eastern lock shut"
+  expect problems_in(least_terms + "excused throughout = {causes}") == []
+}
