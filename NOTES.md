@@ -34,7 +34,7 @@
   as such.
 - A cause that the terms don't list is an error, so that a misspelling can't change the bill.
 - `excused throughout` refuses a cause that has a common English word for weather or a holiday in it,
-  such as rain, windy or ice. It can't recognize any other name for weather.
+  such as rained, windy or Sunday. It can't recognize any other name for weather.
 - A holiday is excused even if work went on. Part of a day is logged as a stoppage instead.
 - A holiday's name is refused if it looks like a time, a second date or a length: if it has a colon, a
   word such as half, noon, from, to or every, or a number other than its own day, its year or a feast's

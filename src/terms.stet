@@ -214,15 +214,20 @@ fn Draft.add_causes(edit self, list: Str, excuse: Excuse) {
 }
 
 const weather_and_holiday_words: List<Text> = [
-  "weather", "rain", "raining", "rainy", "rainfall", "rainstorm", "downpour", "drizzle", "shower",
-  "snow", "snowing", "snowy", "snowfall", "snowstorm", "sleet", "hail", "hailstorm", "blizzard",
-  "frost", "frosty", "ice", "icy", "fog", "foggy", "mist", "misty", "wind", "windy", "gust", "gale",
-  "squall", "swell", "storm", "stormy", "thunder", "thunderstorm", "lightning", "hurricane",
-  "typhoon", "cyclone", "tornado", "monsoon", "holiday", "weekend",
+  "weather", "rain", "downpour", "drizzle", "drizzling", "shower", "precipitation", "snow", "sleet",
+  "hail", "blizzard", "frost", "freezing", "ice", "iced", "icing", "icy", "heatwave", "fog",
+  "foggy", "mist", "visibility", "wind", "gust", "gale", "squall", "swell", "wave", "seas", "storm",
+  "sandstorm", "duststorm", "thunder", "lightning", "hurricane", "typhoon", "cyclone", "tornado",
+  "monsoon", "holiday", "weekend", "saturday", "sunday", "christmas", "easter",
 ]
+
+const endings: List<Text> = ["", "s", "y", "ed", "ing", "fall", "falls", "storm", "storms", "bound"]
+const look_alikes: List<Text> = ["winding", "swelling"]
 
 fn is_weather_or_holiday(cause: Str) -> Bool {
   input.plain_words(cause).any(word => {
-    weather_and_holiday_words.any(known => word == known or word == "{known}s")
+    not look_alikes.has(word) and weather_and_holiday_words.any(known => {
+      word.strip_prefix(known) is some(ending) and endings.has(ending)
+    })
   })
 }
