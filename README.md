@@ -82,6 +82,8 @@ the totals and the printed amount. They cover every run that doesn't crash or ru
   allowance, at the terms' rate, to the nearest cent with a half going up.
 - If either file is refused, the command prints no statement and exits with 1. If a statement is
   made, it exits with 0 only after printing all of it.
+- Given two files, it exits with 0 only with a statement, which is made from the text of those files.
+- Terms and a log that are accepted always get a statement, unless the amount is too large to hold.
 
 **Only tested:** reading the two files and refusing a bad row or term, time zones, the wording of
 problems, and all the rest of the printed text, including the periods' lines, their reasons, the

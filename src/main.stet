@@ -34,6 +34,15 @@ fn build_statement(log_text: Str, terms_text: Str) -> Text {
       }
   }
 
+  // Files that the readers accept always get a statement, unless its amount is too large to hold.
+  claim if terms.parse(terms_text) returns charter
+      and event_log.parse(log_text, charter.port_zone) returns entries
+      and facts.establish(entries, charter) returns established
+      and charter.rate.amount.units * laytime.minutes_over(established.stay)
+        <= Int.max_value() * charter.rate.per.minutes {
+    succeeds
+  }
+
   charter = terms.parse(terms_text) catch e { fail Refusal.bad_terms(e) }
   established = facts.establish(event_log.parse(log_text, charter.port_zone), charter) catch e {
     fail Refusal.bad_log(e)
@@ -61,6 +70,17 @@ fn main() -> u8 {
   claim before io.with_stdout(_) { build_statement returned _ }
   claim every build_statement(_, _) returned made { result != 0 or io.printed() == made }
   claim if build_statement failed _ { result == 1 and io.printed() == "" }
+
+  // A good command line exits with 0 only with a statement, made from all of the two named files.
+  claim result != 0 or not (cli.read<Options>(_) returned _) or build_statement returned _
+  claim before build_statement(log, charter) {
+    any cli.read<Options>(_) returned given {
+      (any io.read_text(path, _) returned contents { path == given.log.path() and contents == log })
+        and any io.read_text(path, _) returned contents {
+          path == given.terms.path() and contents == charter
+        }
+    }
+  }
 
   options = cli.read<Options>("demurrage") catch e { return cli.report(e) }
   (log_text, terms_text) = (
