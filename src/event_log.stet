@@ -98,10 +98,9 @@ fn parse_event(name: Str, cause: Str) -> Event {
   } else if name == "remark" {
     :remark
   } else {
-    known = Milestone.all.map(milestone => milestone.label).join(", ")
-    fail Problem {
-      message: "'{name}' isn't an event: use {known}, stoppage began, stoppage ended or remark",
-    }
+    last = event_names.size - 1
+    known = "{event_names[..last].join(", ")} or {event_names[last]}"
+    fail Problem { message: "'{name}' isn't an event: use {known}" }
   }
 
   if not cause.is_empty() { fail Problem { message: "only a stoppage has a cause" } }

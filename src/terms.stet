@@ -102,12 +102,14 @@ pub fn parse(text: Str) -> Terms {
 fn Draft.read_line(edit self, line: Str, number: Int) {
   if not (line.is_empty() or line.starts_with("#")) { @read_term(line, number) }
 
-  // An editor may show these as a new line, and a comment or a name would hide the term after one.
-  if line.chars.any(
-    letter => letter is '\r' | '\u{b}' | '\u{c}' | '\u{85}' | '\u{2028}' | '\u{2029}'
-  ) {
+  // An editor may show one as a new line, and a comment or a name would hide the term after it.
+  if line.chars.any(is_line_break) {
     fail Problem { message: "this has a line break of an unusual kind: type it again" }
   }
+}
+
+fn is_line_break(letter: Char) -> Bool {
+  letter is '\r' | '\u{b}' | '\u{c}' | '\u{85}' | '\u{2028}' | '\u{2029}'
 }
 
 fn Draft.read_term(edit self, line: Str, number: Int) {
