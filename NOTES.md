@@ -10,6 +10,17 @@
   elapsed hours.
 - **Can a log cover several barges or several ports?** Here a log is one barge's one stay, and any
   loading and unloading in that stay share one allowance.
+- **Which causes are weather?** Here a list of English words decides, so terms can still excuse
+  "regen", "heat", "flood" or "high water" throughout, and can't so excuse "storm damage repairs". The
+  alternative is a fixed list of the causes that may be excused throughout.
+- **Can a holiday be half a day, or several days?** Here each line is one whole day, and its name is
+  free text. The alternative is a way to write a holiday's hours or its last date.
+- **Is a stoppage that runs past departure a contradiction?** Here it isn't, since rain may outlast a
+  stay. So a mistyped month in a breakdown's end excuses the rest of the stay. It could be refused.
+- **Is an offset that isn't the port's a contradiction?** Here it isn't, so summer's +02:00 at
+  Rotterdam in December moves the event by an hour. All but UTC and the port's own could be refused.
+- **Can a comment follow a term?** Here it can't, since "crane #2" is a fair name. So
+  `breakdown # , strike` still lists strike. A # in a list of causes could be refused.
 
 ## Rules that must always hold
 1. Every minute of the stay is in exactly one period, and the periods add up to the totals.
@@ -47,8 +58,8 @@
 - Times must be on a whole minute, in the years 1 to 9998. `24:00` is the end of its day.
 - `06:00-08:00` looks like a range, so an offset with a minus sign must be the port's own, unless the
   time is written with a T, as in `2026-12-24T06:00-08:00`. Any other offset is taken as given.
-- Case and spacing don't matter in events, causes, columns or the names of terms. A currency is three
-  capitals, and always has two decimals.
+- Case and spacing don't matter in events, causes, columns or the names of terms, though ß isn't SS.
+  A currency is three capitals, and always has two decimals.
 - Lines end with LF or CR LF. Any other kind of line break inside a line of the terms is refused.
 - Unused laytime is shown, but earns the customer nothing.
 - Problems are reported in rounds: the terms' lines, how the terms fit together, the log's rows, and

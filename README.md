@@ -15,7 +15,8 @@ A CSV file for one stay, such as [example/log.csv](example/log.csv). Its columns
 and optionally `cause` and `note`. Rows may be in any order.
 
 - **time** is on the port's clocks, as in `2026-12-24 06:30`, or has an offset, as in
-  `2026-10-25 02:30+01:00`. In the hour that repeats when the clocks go back, it needs one.
+  `2026-10-25 02:30+01:00`. In the hour that repeats when the clocks go back, it needs one. A range,
+  such as `06:00-08:00`, isn't a time: give the start and the end a row each.
 - **event** is one of these:
   - `arrived`, `notice given` (of readiness), `berthed`, `work started`, `work finished` and
     `departed`, each at most once. The first and last are required, as are any that the terms use.
@@ -30,13 +31,13 @@ is a comment. The first five are required, and the last four may be repeated.
 | Name | Value |
 |-|-|
 | `barge` | its name |
-| `time zone` | the port's, such as `Europe/Amsterdam` |
+| `time zone` | the port's, such as `Europe/Amsterdam`, and not an abbreviation such as `EST` |
 | `laytime` | the allowance, such as `36h` or `1d 12h 30m` |
 | `rate` | `2500.00 EUR per day` or `95 USD per hour`, with no thousands separator |
 | `clock starts` | `at berthed`, `6h after notice given`, or several joined by `or`, of which the first to come applies |
 | `clock stops` | `at work finished`, which is the default, or `at departed` |
 | `customer`, `port` | names for the heading |
-| `holiday` | `2026-12-25 Christmas Day` or `every Sunday`, from midnight to midnight |
+| `holiday` | `2026-12-25 Christmas Day` or `every Sunday`, from midnight to midnight. Give each day a line of its own |
 | `excused in laytime` | causes that stop the clock only while laytime remains, such as `rain, fog`. Weather goes here |
 | `excused throughout` | causes that stop it on demurrage too, such as `barge breakdown` |
 | `not excused` | causes that never stop it |
