@@ -90,7 +90,8 @@ type OtherNumber = Int where 0 <= it <= 23
 
 test "no other day, hour or count passes for a name, however it's written" (number: OtherNumber) {
   var holidays = Holidays.new()
-  before = each("", "Christmas ", "Christmas Day, ") + each("", "- ", "& ", "(+", "Dec ", "–")
+  before = each("", "Christmas ", "Christmas Day, ")
+    + each("", "- ", "& ", "(+", "Dec ", "–", "and Saturday ")
   after = each("", "th", "h", "h30", "00", " pm", " days)", " December", "–12–2026")
   expect not holidays.add("2026-12-24 {before}{number}{after}")
 }
