@@ -11,7 +11,7 @@
 - **Can a log cover several barges or several ports?** Here a log is one barge's one stay, and any
   loading and unloading in that stay share one allowance.
 - **Which causes are weather?** Here a list of English words decides, so terms can still excuse
-  "regen", "heat", "flood" or "high water" throughout, and can't so excuse "storm damage repairs". The
+  "regen", "heat", "flood" or "rough sea" throughout, and can't so excuse "storm damage repairs". The
   alternative is a fixed list of the causes that may be excused throughout.
 - **Can a holiday be half a day, or several days?** Here each line is one whole day, and its name is
   free text. The alternative is a way to write a holiday's hours or its last date.

@@ -52,14 +52,13 @@ fn is_only_a_name(name: Str, date: Date) -> Bool {
   if input.plain_words(name).any(word => length_words.has(word)) { return false }
 
   // A number may only repeat the date, as in "4th of July", or be a feast's "day 2".
-  words = name.words().list()
+  words = name.words().map(word => "{word.trim_chars(brackets)}")
   for at, word in words {
     digits = unicode.trim_where(word, letter => not unicode.is_digit(letter))
     if digits.is_empty() { continue }
     number = digits.parse_digits(10) else return false
-    follows_day = word.contains("day-") or (at > 0 and words[at - 1].ends_with("day"))
-    is_feast_day =
-      follows_day and number <= 9 and word.trim_chars(brackets).trim_prefix("day-") == digits
+    follows_day = word == "day-{digits}" or (word == digits and words.get(at - 1) == "day")
+    is_feast_day = follows_day and number <= 9
     if not (number == date.day or number == date.year or is_feast_day) { return false }
   }
 
