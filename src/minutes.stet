@@ -11,6 +11,18 @@ pub type Minute = Int where -max_minutes / 2 <= it <= max_minutes
 // A length of time.
 pub type Minutes = Int where 0 <= it <= 2 * max_minutes
 
+// The minutes from `from` up to `to`, which isn't one of them.
+pub data Span { from: Minute, to: Minute }
+
+// A span of no length overlaps nothing, but a stay of no length can be inside a span.
+pub fn Span.overlaps(self, stay: Span) -> Bool {
+  @from < @to and @from < stay.to and stay.from < @to
+}
+
+// What the port's clocks show, as minutes since they showed 1970-01-01 00:00. It isn't an instant,
+// since they may show it twice or never.
+pub type Reading = Int where -max_minutes / 2 <= it <= max_minutes
+
 pub table BadTime | message: Str {
   malformed       | "isn't a date and time such as 2026-12-24 06:30"
   between_minutes | "isn't on a whole minute"
@@ -54,6 +66,26 @@ pub fn date_of(minute: Minute, port_zone: Zone) -> time.Date {
 // Returns the day's first whole minute. Only the offsets of long ago have seconds to round.
 pub fn start_of_day(date: time.Date, port_zone: Zone) -> Minute {
   port_zone.start_of_day(date).seconds().ceil_div(60)
+}
+
+// Returns the first minute at which the port's clocks show this reading or a later one.
+pub fn first_showing(reading: Reading, port_zone: Zone) -> Minute {
+  as_utc = moment_of(reading)
+  local = zone.LocalTime { date: time.date(as_utc), time: time.time_of_day(as_utc) }
+  match port_zone.to_moment(local) {
+    :unique(first) | :ambiguous(first, _) => first.seconds().ceil_div(60)
+    :skipped(before, after) => {
+      // The clocks changed between these two.
+      last = after.seconds().ceil_div(60)
+      for minute in before.seconds().ceil_div(60)..last {
+        if minute * 60 + port_zone.offset_at(moment_of(minute)).seconds >= reading * 60 {
+          return minute
+        }
+      }
+
+      last
+    }
+  }
 }
 
 pub fn format_time(minute: Minute, port_zone: Zone, with_offset: Bool) -> Text {

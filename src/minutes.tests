@@ -63,3 +63,39 @@ test "a port west of Greenwich can give its own offsets" {
   expect parse_time("2026-11-01 01:30-05:00", chicago) == at("2026-11-01 06:30Z")
   expect parse_time("2026-11-01 01:30 -06:00", chicago) == at("2026-11-01 07:30Z")
 }
+
+fn reading(text: Str) -> Reading { parse_time(text, Zone.new_utc()) }
+
+test "a repeated reading is its first instant, and a skipped one is the change itself" {
+  (shown, instant) = each(
+    ("2026-10-25 02:00", "2026-10-25 02:00+02:00"),
+    ("2026-10-25 02:59", "2026-10-25 02:59+02:00"),
+    ("2026-10-25 03:00", "2026-10-25 03:00+01:00"),
+    ("2026-03-29 01:59", "2026-03-29 01:59"),
+    ("2026-03-29 02:00", "2026-03-29 03:00"),
+    ("2026-03-29 02:59", "2026-03-29 03:00"),
+    ("2026-03-29 03:01", "2026-03-29 03:01"),
+  )
+  expect first_showing(reading(shown), amsterdam()) == at(instant)
+}
+
+// These have skipped a day, repeated one, gone back over midnight and had offsets with seconds.
+test "around each change of the clocks, a reading's minute is the first to show it or later" {
+  name = each("Pacific/Apia", "America/Juneau", "America/St_Johns", "Africa/Monrovia")
+  port_zone = tzdata.load(name) else panic("the zone exists")
+  var since = moment_of(reading("1800-01-01 00:00"))
+  while port_zone.next_change(since) is some(change) and time.date(change).year < 2030 {
+    since = change
+
+    // Goes through the minutes in order, and takes each new reading as it's reached or passed.
+    start = change.seconds().floor_div(60) - 5
+    var latest = (start * 60 + port_zone.offset_at(moment_of(start)).seconds).floor_div(60)
+    for minute in start + 1..start + 130 {
+      shown = (minute * 60 + port_zone.offset_at(moment_of(minute)).seconds).floor_div(60)
+      while latest < shown {
+        latest += 1
+        expect first_showing(latest, port_zone) == minute
+      }
+    }
+  }
+}

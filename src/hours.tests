@@ -1,0 +1,50 @@
+import tzdata
+
+// Gives each occurrence in the stay as its start and its length.
+fn found(from: Str, to: Str, repeats: Cycle?, arrived: Str, departed: Str) -> List<Text> {
+  port_zone = tzdata.load("Europe/Amsterdam") else panic("the zone exists")
+  hours = Hours {
+    from: minutes.parse_time(from, Zone.new_utc()),
+    to: minutes.parse_time(to, Zone.new_utc()),
+    repeats,
+  }
+
+  stay = Span {
+    from: minutes.parse_time(arrived, port_zone),
+    to: minutes.parse_time(departed, port_zone),
+  }
+
+  hours.during(stay, port_zone).map(span => {
+    "{minutes.format_time(span.from, port_zone, false)} {minutes.format_length(span.to - span.from)}"
+  })
+}
+
+test "an occurrence is listed whole if it overlaps the stay, and not if it only touches it" {
+  (from, to) = ("2000-01-01 18:00", "2000-01-02 06:00")
+  expect found(from, to, :daily, "2026-12-23 06:00", "2026-12-23 18:00") == []
+  expect found(from, to, :daily, "2026-12-23 05:59", "2026-12-23 18:01")
+    == ["Tue 2026-12-22 18:00 12:00", "Wed 2026-12-23 18:00 12:00"]
+  expect found(from, to, :weekly, "2026-12-20 00:00", "2026-12-31 00:00")
+    == ["Sat 2026-12-19 18:00 12:00", "Sat 2026-12-26 18:00 12:00"]
+  expect found(from, to, none, "1999-12-01 00:00", "2000-02-01 00:00")
+    == ["Sat 2000-01-01 18:00 12:00"]
+  expect found(from, to, none, "2000-01-02 06:00", "2000-02-01 00:00") == []
+}
+
+test "an occurrence that the clocks skip is dropped" {
+  expect found(
+    "2000-01-01 02:00",
+    "2000-01-01 03:00",
+    :daily,
+    "2026-03-28 00:00",
+    "2026-03-31 00:00",
+  ) == ["Sat 2026-03-28 02:00 1:00", "Mon 2026-03-30 02:00 1:00"]
+}
+
+test "an occurrence can reach past either end of the years that a stay can be in" {
+  (from, to) = ("2000-01-01 12:00", "2000-01-08 11:00")
+  expect found(from, to, :weekly, "0001-01-01 00:00Z", "0001-01-01 00:01Z")
+    == ["Sat 0000-12-30 12:00 167:00"]
+  expect found(from, to, :weekly, "9998-12-31 23:58Z", "9998-12-31 23:59Z")
+    == ["Sat 9998-12-26 12:00 167:00"]
+}
