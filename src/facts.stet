@@ -4,7 +4,7 @@ part facts_rules, facts_proofs
 import ./event_log { Entry, Event, Milestone }
 import ./input { Problem }
 import ./laytime { Excuse, Stay, Stoppage }
-import ./minutes { Minute }
+import ./minutes { Minute, Span }
 import ./terms { Terms }
 
 pub data Facts { milestones: Map<Milestone, Entry>, stay: Stay }
@@ -19,12 +19,10 @@ pub fn establish(entries: [Entry], terms: Terms) -> Facts {
   claim if succeeds { has_logged_times(result.stay, entries, terms) }
   claim if succeeds { result.stay.allowance == terms.allowance }
   claim if succeeds {
-    has_logged_stoppages(
-      result.stay,
-      entries,
-      terms,
-      terms.holidays.during(result.stay.arrived, result.stay.departed, terms.port_zone),
-    )
+    has_logged_stoppages(result.stay, entries, terms, closed_times(terms, Span {
+      from: result.stay.arrived,
+      to: result.stay.departed,
+    }))
   }
 
   var problems = List<Problem>()
@@ -42,7 +40,7 @@ pub fn establish(entries: [Entry], terms: Terms) -> Facts {
   }
 
   (arrived, departed) = (time_of(:arrived, milestones), time_of(:departed, milestones))
-  stoppages.append(terms.holidays.during(arrived, departed, terms.port_zone))
+  stoppages.append(closed_times(terms, Span { from: arrived, to: departed }))
   stoppages.sort_by(stoppage => (stoppage.from, stoppage.cause[..]))
 
   // A Stay's times are checked as it's made, and this shows that no accepted log can fail there.
@@ -57,6 +55,12 @@ pub fn establish(entries: [Entry], terms: Terms) -> Facts {
   }
 
   Facts { milestones, stay }
+}
+
+// Returns the holidays and the time off that overlap the stay, each of them whole.
+pub fn closed_times(terms: Terms, stay: Span) -> List<Stoppage> {
+  terms.holidays.during(stay.from, stay.to, terms.port_zone)
+    + terms.time_off.during(stay, terms.port_zone)
 }
 
 fn time_of(milestone: Milestone, milestones: Map<Milestone, Entry>) -> Minute {

@@ -2,19 +2,10 @@
 import time { Date }
 import unicode
 import zone { Zone }
+import ./hours { Weekday }
 import ./input
 import ./laytime { Stoppage }
 import ./minutes { Minute }
-
-table Weekday | number: Int | title: Str {
-  monday      | 1           | "Monday"
-  tuesday     | 2           | "Tuesday"
-  wednesday   | 3           | "Wednesday"
-  thursday    | 4           | "Thursday"
-  friday      | 5           | "Friday"
-  saturday    | 6           | "Saturday"
-  sunday      | 7           | "Sunday"
-}
 
 // What the statement calls each holiday, by its date or by the number of its weekday.
 pub type Holidays { dated: Map<Date, Text>, weekly: Map<Int, Text> }

@@ -2,6 +2,34 @@
 import zone { Zone }
 import ./minutes { Reading, Span }
 
+pub type TimeOfDay = Int where 0 <= it <= 1440
+
+pub table Weekday | number: Int | title: Str {
+  monday          | 1           | "Monday"
+  tuesday         | 2           | "Tuesday"
+  wednesday       | 3           | "Wednesday"
+  thursday        | 4           | "Thursday"
+  friday          | 5           | "Friday"
+  saturday        | 6           | "Saturday"
+  sunday          | 7           | "Sunday"
+}
+
+// Returns the start of one such day. 1970 began on a Thursday.
+pub fn Weekday.midnight(self) -> Reading { (@number - Weekday.thursday.number) * 1440 }
+
+// Reads HH:MM, from 00:00 to 24:00, as minutes after midnight.
+pub fn parse_time_of_day(text: Str) -> TimeOfDay? {
+  if text.size != 5 or text[2] != ':' { return none }
+  (hour, minute) = (try text.bytes[..2].parse_digits(10), try text.bytes[3..].parse_digits(10))
+  if minute > 59 { return none }
+  TimeOfDay.of(hour * 60 + minute)
+}
+
+// Gives weekdays their capitals back, in a value that has been normalized.
+pub fn spell(value: Str) -> Text {
+  value.words().map(word => Weekday.from_name(word)?.title else word).join(" ")
+}
+
 pub table Cycle | minutes: Int {
   daily         | 1440
   weekly        | 10_080

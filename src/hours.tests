@@ -48,3 +48,10 @@ test "an occurrence can reach past either end of the years that a stay can be in
   expect found(from, to, :weekly, "9998-12-31 23:58Z", "9998-12-31 23:59Z")
     == ["Sat 9998-12-26 12:00 167:00"]
 }
+
+test "a time of day is HH:MM, and 24:00 is the last" {
+  expect parse_time_of_day("00:00") == 0 and parse_time_of_day("23:59") == 1439
+  expect parse_time_of_day("24:00") == 1440
+  bad = each("", "8:00", "08:0", "0800", "08.00", "08:60", "24:01", "+8:00", "08:00:00", "08:00z")
+  expect parse_time_of_day(bad) is none
+}

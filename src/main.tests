@@ -307,3 +307,30 @@ test "being rained off doesn't stop the clock on demurrage" {
   log = day_with_rain("29 10:00", "29 12:00").replace("rain", "rained off")
   expect build_statement(log, least_terms + "excused throughout = rained off") fails :bad_terms(_)
 }
+
+// Each case has a log, its terms and the statement that the owner expects of them.
+const case_files = embed "../test/cases/"
+
+fn case_file(name: Str) -> Text {
+  (_, contents) = case_files.first_where(file => file.0 == name) else panic("the file is missing")
+  contents.utf8_lossy()
+}
+
+test "prints each case's statement" with scenarios {
+  name = each("weekend", "nights_and_dates", "repeated_hour")
+  with_files(case_file("{name}.csv"), case_file("{name}.terms"), () => {
+    expect run_command("log.csv terms.txt")
+      == CommandResult { stdout: case_file("{name}.statement") }
+  })
+}
+
+test "time off that ends before it starts gives no statement" with scenarios {
+  charter = least_terms + "time off = 2027-01-11 08:00 to 2027-01-09 12:00\n"
+  with_files(case_file("weekend.csv"), charter, () => {
+    expect run_command("log.csv terms.txt") == CommandResult {
+      exit_code: 1,
+      stderr: "terms.txt:6: '2027-01-11 08:00 to 2027-01-09 12:00' doesn't end after it starts\n"
+        + "demurrage: no statement was made\n",
+    }
+  })
+}

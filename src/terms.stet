@@ -9,6 +9,7 @@ import ./holidays { Holidays }
 import ./input { Problem, Rejected }
 import ./laytime { Excuse }
 import ./minutes { Minutes }
+import ./time_off { TimeOff }
 
 // Such as "6h after notice given".
 pub data Trigger { milestone: Milestone, delay: Minutes }
@@ -23,6 +24,7 @@ pub data Terms {
   clock_starts: List<Trigger>,  // at whichever of these is first
   clock_stops: Milestone,
   holidays: Holidays,
+  time_off: TimeOff,
   excuses: Map<Text, Excuse>,  // by cause
 }
 
@@ -36,6 +38,7 @@ table Term           | label: Str           | is_required: Bool | may_repeat: Bo
   clock_starts       | "clock starts"       | true              | false
   clock_stops        | "clock stops"        | false             | false
   holiday            | "holiday"            | false             | true
+  time_off           | "time off"           | false             | true
   excused_in_laytime | "excused in laytime" | false             | true
   excused_throughout | "excused throughout" | false             | true
   not_excused        | "not excused"        | false             | true
@@ -53,6 +56,7 @@ type Draft {
   clock_starts: List<Trigger>? = none,
   clock_stops: Milestone = :work_finished,
   holidays: Holidays = Holidays.new(),
+  time_off: TimeOff = TimeOff.new(),
   excuses: Map<Text, Excuse> = Map(),
 }
   claim limits_weather(@excuses)
@@ -148,6 +152,9 @@ fn Draft.set(edit self, term: Term, value: Str) {
     :holiday => if not @holidays.add(value) {
       fail expected(value, "one holiday, such as '2026-12-25 Christmas Day' or 'every Sunday'")
     }
+    :time_off => @time_off.add(value) catch reason {
+      fail Problem { message: "'{value}' {reason.message}" }
+    }
     :excused_in_laytime => @add_causes(value, :in_laytime)
     :excused_throughout => @add_causes(value, :throughout)
     :not_excused => @add_causes(value, :not_excused)
@@ -167,6 +174,7 @@ fn Draft.finish(self) -> Terms? {
     clock_starts: try @clock_starts,
     clock_stops: @clock_stops,
     holidays: @holidays,
+    time_off: @time_off,
     excuses: @excuses,
   }
 }

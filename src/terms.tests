@@ -228,3 +228,9 @@ test "a cause that only looks like weather can be excused throughout" {
     "grain spill, drained tank, wheelhouse window, heating coil, sea valve, eastern lock shut"
   expect problems_in(least_terms + "excused throughout = {causes}") == []
 }
+
+test "time off that can't be used is reported with its line" {
+  text = least_terms + "time off = daily 18:00 to 06:00\ntime off = Daily 00:00 to 24:00"
+  expect problems_in(text)
+    == ["7: 'Daily 00:00 to 24:00' starts and ends at the same time of its day or week"]
+}
