@@ -1,6 +1,7 @@
 // Makes up a stay, writes its two files, and works out its whole statement a minute at a time, as
 // the other party would. It shares no code with the program, and no time zone data.
 import random
+import time { Date }
 import unicode
 
 // Times are elapsed minutes since a Saturday began at the port. Offsets are minutes east of UTC.
@@ -30,6 +31,19 @@ const events: List<Text> = [
 // A stoppage or a holiday, and the statement's words for how the charter treats it.
 data Span { from: Int, to: Int, cause: Text, effect: Text }
 
+const weekdays: List<Text> = [
+  "Saturday", "Sunday", "Monday", "Tuesday", "Wednesday", "Thursday", "Friday",
+]
+
+// Its times are what the port's clocks show, as minutes since the Saturday began.
+data Off { form: Form, from: Int, to: Int, writes_24: Bool }
+
+table Form | cycle: Int {
+  daily    | 1440
+  weekly   | 10_080
+  dated    | 1_000_000  // too long for it to come again
+}
+
 pub type Voyage {
   harbor: Harbor,
   times: List<Int>,  // of each of the events
@@ -41,6 +55,7 @@ pub type Voyage {
   is_hourly: Bool,
   has_sundays_off: Bool,
   feast_day: Int,  // counted from the Saturday
+  time_off: List<Off> = [],
 }
 
 // Most are within a minute of one of a few instants, so that things often meet or nearly meet.
@@ -80,15 +95,61 @@ pub fn Voyage.new(harbor: Harbor, seed: u64) -> Voyage {
   }
 }
 
+// Many are in or near the hour that a harbor's clocks skip or repeat.
+fn draw_reading(edit rng: random.Rng, harbor: Harbor) -> Int {
+  if rng.below(3) > 0 { return draw(edit rng, 12) }
+  max(harbor.change + 15 * (rng.below(11) - 5), 0)
+}
+
+// The same stay, under a charter that may have time off.
+pub fn Voyage.with_working_hours(take self, seed: u64) -> Voyage {
+  var rng = random.new(~seed)
+  for _ in 0..rng.below(4) {
+    form = Form.all[rng.below(3)]
+    (from, to) = (draw_reading(edit rng, @harbor), draw_reading(edit rng, @harbor))
+    if (to - from) % form.cycle == 0 or (form is :dated and to < from) { continue }
+    off = Off { form, from, to, writes_24: rng.below(2) == 0 }
+    @time_off.append(List.filled(1 + rng.below(2), off))
+  }
+
+  self
+}
+
 fn Harbor.shift_at(self, minute: Int) -> Int {
   if minute >= @change { @shift } else { 0 }
 }
 
-fn Harbor.day_of(self, minute: Int) -> Int { (minute + @shift_at(minute)) / 1440 }
-fn Harbor.date(self, day: Int) -> Text { "{@month}-{(@saturday + day).zero_pad(2)}" }
+fn Harbor.day_of(self, minute: Int) -> Int { (minute + @shift_at(minute)).floor_div(1440) }
+
+fn Harbor.date(self, day: Int) -> Text {
+  "{Date.parse("{@month}-01")?.plus_days(@saturday - 1 + day) else panic("it's in 2026")}"
+}
+
+// The first minute at which the clocks show this reading or a later one.
+fn Harbor.reaches(self, reading: Int) -> Int {
+  var minute = reading - 60
+  while minute + @shift_at(minute) < reading { minute += 1 }
+  minute
+}
+
+fn time_of_day(minutes: Int) -> Text { length(minutes).pad_start(5, '0') }
+
+fn Off.written(self, harbor: Harbor) -> Text {
+  ends = [@from, @to].map(reading => {
+    day = (if @writes_24 { reading - 1 } else { reading }).floor_div(1440)
+    shown = time_of_day(reading - day * 1440)
+    match @form {
+      :daily => shown
+      :weekly => "{weekdays[day.floor_mod(7)]} {shown}"
+      :dated => "{harbor.date(day)} {shown}"
+    }
+  })
+
+  if @form is :daily { "daily {ends.join(" to ")}" } else { ends.join(" to ") }
+}
 
 fn Harbor.written(self, minute: Int, with_offset: Bool) -> Text {
-  text = "{@date(@day_of(minute))} {length((minute + @shift_at(minute)) % 1440).pad_start(5, '0')}"
+  text = "{@date(@day_of(minute))} {time_of_day((minute + @shift_at(minute)).floor_mod(1440))}"
   offset = @offset + @shift_at(minute)
   sign = if offset < 0 { "-" } else { "+" }
   if with_offset { "{text} {sign}{length(offset.abs()).pad_start(5, '0')}" } else { text }
@@ -128,13 +189,14 @@ pub fn Voyage.terms_text(self) -> Text {
     "holiday = {@harbor.date(@feast_day)} Feast",
   ]
   if @has_sundays_off { lines.push("holiday = every Sunday") }
+  for off in @time_off { lines.push("time off = {off.written(@harbor)}") }
   for cause in Cause.all { lines.push("{cause.term} = {cause.label}") }
   lines.join("\n")
 }
 
-// The logged stoppages and the holidays, in the statement's order.
-fn Voyage.spans(self) -> List<Span> {
-  var spans = @logged
+// The holidays and the time off.
+fn Voyage.closed(self) -> List<Span> {
+  var spans = List<Span>()
   for day in @harbor.day_of(@times[0])..=@harbor.day_of(@times[5]) {
     if day != @feast_day and not (day == 1 and @has_sundays_off) { continue }
     cause = if day == @feast_day { "holiday (Feast)" } else { "holiday (Sunday)" }
@@ -147,7 +209,25 @@ fn Voyage.spans(self) -> List<Span> {
     }
   }
 
-  spans.sorted_by(span => (span.from, span.cause[..]))
+  for off in @time_off {
+    cause = "time off ({off.written(@harbor)})"
+    for start in -8 * 1440..5 * 1440 {
+      if (start - off.from) % off.form.cycle != 0 { continue }
+      var end = start + 1
+      while (end - off.to) % off.form.cycle != 0 { end += 1 }
+      (from, to) = (@harbor.reaches(start), @harbor.reaches(end))
+      if from < to and from < @times[5] and @times[0] < to {
+        spans.push_unique(Span { from, to, cause, effect: Cause.rain.effect })
+      }
+    }
+  }
+
+  spans
+}
+
+// All that the statement lists, in its order.
+fn Voyage.spans(self) -> List<Span> {
+  (@logged + @closed()).sorted_by(span => (span.from, span.cause[..]))
 }
 
 type Column = laytime | demurrage | excused
@@ -203,7 +283,8 @@ fn Voyage.lines(self, spans: [Span]) -> List<Line> {
 }
 
 fn Voyage.show(self, minute: Int, with_offset: Bool) -> Text {
-  "{["Sat", "Sun", "Mon", "Tue"][@harbor.day_of(minute)]} {@harbor.written(minute, with_offset)}"
+  weekday = weekdays[@harbor.day_of(minute).floor_mod(7)]
+  "{weekday[..3]} {@harbor.written(minute, with_offset)}"
 }
 
 fn Voyage.heading(self) -> Text {
