@@ -20,15 +20,23 @@ pub fn Milestone.from_label(label: Str) -> Milestone? {
 }
 
 // A stoppage's two events hold its cause.
-pub type Event = reached(Milestone) | began(Text) | ended(Text) | remark
+pub type Event =
+  | reached(Milestone)
+  | began(Text)
+  | ended(Text)
+  | overtime_began
+  | overtime_ended
+  | remark
 
 pub data Entry { line: Int, time: Minute, event: Event }
+
+pub fn Entry.is_overtime(self) -> Bool { @event is :overtime_began | :overtime_ended }
 
 const columns: List<Text> = ["time", "event", "cause", "note"]
 const cell_ends = ascii_set(",\n")
 
 const event_names: List<Text> = Milestone.all.map(milestone => "{milestone.label}")
-  + ["stoppage began", "stoppage ended", "remark"]
+  + ["stoppage began", "stoppage ended", "overtime began", "overtime ended", "remark"]
 
 pub fn parse(text: Str, port_zone: Zone) -> List<Entry> {
   var entries = List<Entry>(), problems = List<Problem>()
@@ -95,6 +103,10 @@ fn parse_event(name: Str, cause: Str) -> Event {
 
   event: Event = if Milestone.from_label(name) is some(milestone) {
     :reached(milestone)
+  } else if name == "overtime began" {
+    :overtime_began
+  } else if name == "overtime ended" {
+    :overtime_ended
   } else if name == "remark" {
     :remark
   } else {

@@ -39,7 +39,7 @@ test "every bad row is reported" {
   expect problems_in(text) == [
     "2: '2026-13-01 08:00' isn't a date and time such as 2026-12-24 06:30",
     "3: 'moored' isn't an event: use arrived, notice given, berthed, work started, work finished, "
-      + "departed, stoppage began, stoppage ended or remark",
+      + "departed, stoppage began, stoppage ended, overtime began, overtime ended or remark",
     "4: 'stoppage began' needs a cause",
     "5: only a stoppage has a cause",
     "6: this isn't valid CSV: a row has a different number of cells than the header",
@@ -54,6 +54,7 @@ test "a row with half an event is reported, and never skipped" {
     ("2026-12-01 08:00,,", "'' isn't an event"),
     ("2026-12-01 08:00,stoppage ended,", "'stoppage ended' needs a cause"),
     ("2026-12-01 08:00,work finished,rain", "only a stoppage has a cause"),
+    ("2026-12-01 08:00,overtime began,rain", "only a stoppage has a cause"),
   )
   problems = problems_in("time,event,cause\n{row}\n")
   expect problems.size == 1 and problems[0].starts_with("2: {problem}")
@@ -101,5 +102,15 @@ test "a note may have several lines, unless they read as a row" {
   note = each("the tug\narrived", "agreed on\n2026-11-30, by phone", "2026-12-01 09:00,berthed")
   expect problems_in("{start}\"{note}\"") == []
   expect problems_in("{start}\"\n2026-12-01 09:00,berthed,\"")
+    == ["2: this note runs on into another row: look for a stray \" in it"]
+}
+
+test "overtime is read, and isn't lost in a note" {
+  rows = "1970-01-01 00:05,Overtime  Began,\n1970-01-01 00:06,overtime ended,"
+  expect parse("time,event,note\n{rows}", Zone.new_utc()) == [
+    Entry { line: 2, time: 5, event: :overtime_began },
+    Entry { line: 3, time: 6, event: :overtime_ended },
+  ]
+  expect problems_in("time,event,note\n1970-01-01 00:04,remark,\"\n{rows}\"")
     == ["2: this note runs on into another row: look for a stray \" in it"]
 }

@@ -12,7 +12,10 @@ pub data Facts { milestones: Map<Milestone, Entry>, stay: Stay }
 // The entries may be in any order.
 pub fn establish(entries: [Entry], terms: Terms) -> Facts {
   // A log is refused if it's incomplete or contradictory, and never otherwise.
-  claim succeeds == (milestones_agree(entries, terms) and stoppages_agree(entries, terms))
+  claim succeeds
+    == (milestones_agree(entries, terms)
+      and stoppages_agree(entries, terms)
+      and overtime_agrees(entries, terms))
 
   // The stay is the one that the log and the terms describe.
   claim if succeeds { holds_milestones(result.milestones, entries) }
@@ -27,9 +30,10 @@ pub fn establish(entries: [Entry], terms: Terms) -> Facts {
 
   var problems = List<Problem>()
   milestones = find_milestones(entries, edit problems)
-  check_present(milestones, terms, edit problems)
+  check_present(milestones, entries, terms, edit problems)
   check_order(milestones, edit problems)
   var stoppages = find_stoppages(entries, terms, edit problems)
+  _ = find_overtime(entries, milestones, terms, edit problems)
   input.reject_if_any(problems)
 
   // A notice period may outlast the work, and then the clock never runs.
@@ -88,10 +92,15 @@ fn find_milestones(entries: [Entry], edit problems: List<Problem>) -> Map<Milest
   milestones
 }
 
-fn check_present(milestones: Map<Milestone, Entry>, terms: Terms, edit problems: List<Problem>) {
+fn check_present(
+  milestones: Map<Milestone, Entry>,
+  entries: [Entry],
+  terms: Terms,
+  edit problems: List<Problem>,
+) {
   claim problems.is_empty()
     == ((old problems).is_empty() and every milestone: Milestone {
-      if is_needed(milestone, terms) { milestones.has(milestone) }
+      if is_needed(milestone, entries, terms) { milestones.has(milestone) }
     })
 
   for milestone in Milestone.all {
@@ -102,6 +111,9 @@ fn check_present(milestones: Map<Milestone, Entry>, terms: Terms, edit problems:
       "the terms start the clock by it"
     } else if terms.clock_stops == milestone {
       "the terms stop the clock by it"
+    } else if milestone is :work_started | :work_finished
+        and entries.any(entry => entry.is_overtime()) {
+      "a log with overtime needs it"
     } else {
       continue
     }
@@ -160,7 +172,7 @@ fn group_by_cause(entries: [Entry]) -> Map<Text, CauseEntries> {
     match entry.event {
       :began(cause) => by_cause.get_or_insert(cause, CauseEntries {}).starts.push(entry)
       :ended(cause) => by_cause.get_or_insert(cause, CauseEntries {}).ends.push_back(entry)
-      :reached(_) | :remark => {}
+      :reached(_) | :overtime_began | :overtime_ended | :remark => {}
     }
   }
 
@@ -241,7 +253,42 @@ fn stoppages_for(
     return []
   }
 
-  spans.map(((from, to)) => Stoppage { from, to, cause, excuse })
+  spans.map(span => Stoppage { from: span.from, to: span.to, cause, excuse })
+}
+
+// Returns each spell of overtime, in order.
+fn find_overtime(
+  entries: [Entry],
+  milestones: Map<Milestone, Entry>,
+  terms: Terms,
+  edit problems: List<Problem>,
+) -> List<Span> {
+  logged = entries.filter(entry => entry.is_overtime())
+  if logged.first() is some(first) and terms.overtime is none {
+    message = "the log has overtime, so the terms need 'overtime = excused'"
+    problems.push(problem_at(first, message))
+  }
+
+  for entry in logged {
+    if milestones.get(:work_started) is some(start) and entry.time < start.time {
+      problems.push(
+        problem_at(entry, "overtime is earlier than 'work started' on line {start.line}")
+      )
+    } else if milestones.get(:work_finished) is some(end) and entry.time > end.time {
+      problems.push(problem_at(entry, "overtime is later than 'work finished' on line {end.line}"))
+    }
+  }
+
+  var turns = CauseEntries {}
+  for entry in logged.sorted_by(entry => entry.time) {
+    if entry.event is :overtime_began {
+      turns.starts.push(entry)
+    } else {
+      turns.ends.push_back(entry)
+    }
+  }
+
+  pair_up("overtime", turns.starts, copy turns.ends, edit problems)
 }
 
 // Matches each start with an end that's no later than the next start.
@@ -250,17 +297,18 @@ fn pair_up(
   starts: [Entry],
   take ends: Deque<Entry>,
   edit problems: List<Problem>,
-) -> List<(Minute, Minute)> {
+) -> List<Span> {
   claim problems.is_empty()
     == ((old problems).is_empty() and take_turns(starts, (old ends).items()))
   claim if problems.is_empty() {
-    result.size == starts.size
-      and every i in 0..result.size { result[i] == (starts[i].time, (old ends).items()[i].time) }
+    result.size == starts.size and every i in 0..result.size {
+      result[i] == Span { from: starts[i].time, to: (old ends).items()[i].time }
+    }
   }
 
   spec all_ends = ends.items()
   spec was_fine = problems.is_empty()
-  var spans = List<(Minute, Minute)>()
+  var spans = List<Span>()
   no_start = "'{cause}' ends here, but wasn't under way"
   for index, start in starts {
     invariant if problems.is_empty() {
@@ -269,7 +317,8 @@ fn pair_up(
         and ends.items() == all_ends[index..]
         and spans.size == index
         and every i in 0..index {
-          spans[i] == (starts[i].time, all_ends[i].time) and takes_its_turn(starts, all_ends, i)
+          spans[i] == Span { from: starts[i].time, to: all_ends[i].time }
+            and takes_its_turn(starts, all_ends, i)
         }
     }
 
@@ -291,7 +340,7 @@ fn pair_up(
       message = "'{cause}' begins here, and again on line {next.line} without having ended"
       problems.push(problem_at(start, message))
     } else {
-      spans.push((start.time, end_time))
+      spans.push(Span { from: start.time, to: end_time })
       _ = ends.pop_front()
     }
   }

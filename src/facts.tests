@@ -6,7 +6,7 @@ fn stay_of(events: [(Minute, Event)], clock_starts: Str = "at arrived") -> Stay 
   var entries = List<Entry>()
   for index, (time, event) in events { entries.push(Entry { line: index + 1, time, event }) }
   charter = least_terms.replace("at arrived", clock_starts)
-    + "excused in laytime = rain\nnot excused = no trucks"
+    + "excused in laytime = rain\nnot excused = no trucks\novertime = excused"
   establish(entries, terms.parse(charter)).stay
 }
 
@@ -130,4 +130,38 @@ test "any milestones make a stay or are refused" (times: [Anywhere?; 6], trigger
   }
 
   _ = problems_in(events, "1m after {trigger.label}")
+}
+
+test "overtime may last from the minute that work starts to the minute that it finishes" {
+  events = quiet_stay_and([
+    (200, :overtime_ended),
+    (150, :overtime_began),
+    (150, :overtime_ended),
+    (100, :overtime_began),
+  ])
+  expect stay_of(events) == stay_of(quiet_stay)
+}
+
+test "overtime that's outside the work, or doesn't pair up, is reported" {
+  expect problems_in(quiet_stay_and([(99, :overtime_began), (201, :overtime_ended)])) == [
+    "6: overtime is earlier than 'work started' on line 3",
+    "7: overtime is later than 'work finished' on line 4",
+  ]
+  expect problems_in(quiet_stay_and([(110, :overtime_ended), (120, :overtime_began)])) == [
+    "6: 'overtime' ends here, but wasn't under way",
+    "7: 'overtime' begins here, but never ends",
+  ]
+}
+
+test "overtime needs the work's start and its end, even if it has no length" {
+  events: List<(Minute, Event)> = [
+    (0, :reached(:arrived)),
+    (5, :overtime_began),
+    (5, :overtime_ended),
+    (9, :reached(:departed)),
+  ]
+  expect problems_in(events, "at arrived\nclock stops = at departed") == [
+    "the event 'work started' is missing, and a log with overtime needs it",
+    "the event 'work finished' is missing, and a log with overtime needs it",
+  ]
 }

@@ -13,10 +13,15 @@ pub spec fn has_no_repeats(entries: [Entry]) -> Bool {
   }
 }
 
-pub spec fn is_needed(milestone: Milestone, terms: Terms) -> Bool {
+pub spec fn is_needed(milestone: Milestone, entries: [Entry], terms: Terms) -> Bool {
   milestone is :arrived | :departed
     or milestone == terms.clock_stops
+    or (milestone is :work_started | :work_finished and has_overtime(entries))
     or any trigger in terms.clock_starts { trigger.milestone == milestone }
+}
+
+pub spec fn has_overtime(entries: [Entry]) -> Bool {
+  any entry in entries { entry.event is :overtime_began | :overtime_ended }
 }
 
 // Holds if `second` may not be earlier than `first`.
@@ -35,7 +40,7 @@ pub spec fn must_precede(first: Milestone, second: Milestone) -> Bool {
 pub spec fn milestones_agree(entries: [Entry], terms: Terms) -> Bool {
   has_no_repeats(entries)
     and (every milestone: Milestone {
-      if is_needed(milestone, terms) {
+      if is_needed(milestone, entries, terms) {
         any entry in entries { entry.event == :reached(milestone) }
       }
     })
@@ -111,6 +116,29 @@ pub spec fn cause_agrees(entries: [Entry], terms: Terms, cause: Text) -> Bool {
 // Every cause in the log is in the terms, and its starts and ends take turns.
 pub spec fn stoppages_agree(entries: [Entry], terms: Terms) -> Bool {
   every cause: Text { cause_agrees(entries, terms, cause) }
+}
+
+// The terms provide for any overtime, which is within the work, and whose starts and ends take
+// turns.
+pub spec fn overtime_agrees(entries: [Entry], terms: Terms) -> Bool {
+  (terms.overtime is not none or not has_overtime(entries))
+    and take_turns(overtime_starts(entries), overtime_ends(entries))
+    and every entry in entries {
+      every other in entries {
+        if entry.event is :overtime_began | :overtime_ended {
+          (if other.event == :reached(:work_started) { other.time <= entry.time })
+            and (if other.event == :reached(:work_finished) { entry.time <= other.time })
+        }
+      }
+    }
+}
+
+pub spec fn overtime_starts(entries: [Entry]) -> [Entry] {
+  with_event(in_time_order(entries), :overtime_began)
+}
+
+pub spec fn overtime_ends(entries: [Entry]) -> [Entry] {
+  with_event(in_time_order(entries), :overtime_ended)
 }
 
 // Holds if the stoppage is its cause's nth in the log, and has the excuse that the terms give it.

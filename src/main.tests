@@ -326,7 +326,7 @@ fn case_file(name: Str) -> Text {
 }
 
 test "prints each case's statement" with scenarios {
-  name = each("weekend", "nights_and_dates", "repeated_hour")
+  name = each("weekend", "nights_and_dates", "repeated_hour", "overtime_excused")
   with_files(case_file("{name}.csv"), case_file("{name}.terms"), () => {
     expect run_command("log.csv terms.txt")
       == CommandResult { stdout: case_file("{name}.statement") }
@@ -339,6 +339,17 @@ test "time off that ends before it starts gives no statement" with scenarios {
     expect run_command("log.csv terms.txt") == CommandResult {
       exit_code: 1,
       stderr: "terms.txt:6: '2027-01-11 08:00 to 2027-01-09 12:00' doesn't end after it starts\n"
+        + "demurrage: no statement was made\n",
+    }
+  })
+}
+
+test "overtime that the terms don't provide for gives no statement" with scenarios {
+  charter = case_file("overtime_excused.terms").replace("overtime = excused\n", "")
+  with_files(case_file("overtime_excused.csv"), charter, () => {
+    expect run_command("log.csv terms.txt") == CommandResult {
+      exit_code: 1,
+      stderr: "log.csv:4: the log has overtime, so the terms need 'overtime = excused'\n"
         + "demurrage: no statement was made\n",
     }
   })

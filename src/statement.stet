@@ -63,6 +63,7 @@ fn terms_table(terms: Terms) -> Text {
     ["Clock starts", clock_starts],
     ["Clock stops", "at {terms.clock_stops.label}"],
   ])
+  if terms.overtime is some(overtime) { rows.push(["Overtime", overtime.name]) }
   unicode.format_table(rows, [])
 }
 

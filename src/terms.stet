@@ -14,6 +14,9 @@ import ./time_off { TimeOff }
 // Such as "6h after notice given".
 pub data Trigger { milestone: Milestone, delay: Minutes }
 
+// Whether a holiday or time off keeps its excuse while it's worked.
+pub type Overtime = excused
+
 pub data Terms {
   barge: Text,
   customer: Text?,
@@ -25,6 +28,7 @@ pub data Terms {
   clock_stops: Milestone,
   holidays: Holidays,
   time_off: TimeOff,
+  overtime: Overtime?,
   excuses: Map<Text, Excuse>,  // by cause
 }
 
@@ -37,6 +41,7 @@ table Term           | label: Str           | is_required: Bool | may_repeat: Bo
   rate               | "rate"               | true              | false
   clock_starts       | "clock starts"       | true              | false
   clock_stops        | "clock stops"        | false             | false
+  overtime           | "overtime"           | false             | false
   holiday            | "holiday"            | false             | true
   time_off           | "time off"           | false             | true
   excused_in_laytime | "excused in laytime" | false             | true
@@ -57,6 +62,7 @@ type Draft {
   clock_stops: Milestone = :work_finished,
   holidays: Holidays = Holidays.new(),
   time_off: TimeOff = TimeOff.new(),
+  overtime: Overtime? = none,
   excuses: Map<Text, Excuse> = Map(),
 }
   claim limits_weather(@excuses)
@@ -149,6 +155,8 @@ fn Draft.set(edit self, term: Term, value: Str) {
       else fail expected(value, "a start such as 'at berthed' or '6h after notice given'")
     :clock_stops => @clock_stops = parse_clock_stop(input.normalize(value))
       else fail expected(value, "'at work finished' or 'at departed'")
+    :overtime =>
+      @overtime = Overtime.from_name(input.normalize(value)) else fail expected(value, "'excused'")
     :holiday => if not @holidays.add(value) {
       fail expected(value, "one holiday, such as '2026-12-25 Christmas Day' or 'every Sunday'")
     }
@@ -175,6 +183,7 @@ fn Draft.finish(self) -> Terms? {
     clock_stops: @clock_stops,
     holidays: @holidays,
     time_off: @time_off,
+    overtime: @overtime,
     excuses: @excuses,
   }
 }
