@@ -5,6 +5,7 @@ import ./event_log { Entry, Event, Milestone }
 import ./input { Problem }
 import ./laytime { Excuse, Stay, Stoppage }
 import ./minutes { Minute, Span }
+import ./overtime
 import ./terms { Terms }
 
 pub data Facts { milestones: Map<Milestone, Entry>, stay: Stay }
@@ -33,7 +34,7 @@ pub fn establish(entries: [Entry], terms: Terms) -> Facts {
   check_present(milestones, entries, terms, edit problems)
   check_order(milestones, edit problems)
   var stoppages = find_stoppages(entries, terms, edit problems)
-  _ = find_overtime(entries, milestones, terms, edit problems)
+  spells = find_overtime(entries, milestones, terms, edit problems)
   input.reject_if_any(problems)
 
   // A notice period may outlast the work, and then the clock never runs.
@@ -44,7 +45,11 @@ pub fn establish(entries: [Entry], terms: Terms) -> Facts {
   }
 
   (arrived, departed) = (time_of(:arrived, milestones), time_of(:departed, milestones))
-  stoppages.append(closed_times(terms, Span { from: arrived, to: departed }))
+  in_port = Span { from: arrived, to: departed }
+  closed = closed_times(terms, in_port)
+  stoppages.append(
+    if terms.overtime == :counts { overtime.cut(closed, spells, in_port) } else { closed }
+  )
   stoppages.sort_by(stoppage => (stoppage.from, stoppage.cause[..]))
 
   // A Stay's times are checked as it's made, and this shows that no accepted log can fail there.
@@ -265,7 +270,7 @@ fn find_overtime(
 ) -> List<Span> {
   logged = entries.filter(entry => entry.is_overtime())
   if logged.first() is some(first) and terms.overtime is none {
-    message = "the log has overtime, so the terms need 'overtime = excused'"
+    message = "the log has overtime, so the terms need 'overtime = excused' or 'overtime = counts'"
     problems.push(problem_at(first, message))
   }
 

@@ -275,6 +275,22 @@ test "losing or repeating a row never gives a statement, unless it's one that no
   }
 }
 
+test "losing or repeating a row of overtime, or of the work around it, never gives a statement" (
+  harbor: Harbor,
+  seed: u64,
+) {
+  voyage = Voyage.new(harbor, seed).with_working_hours(seed)
+  (rows, charter) = (voyage.log_rows(), voyage.terms_text())
+  if not rows.any(row => row.contains("overtime")) { return }
+  for index, row in rows {
+    if not (row.contains("overtime") or row.contains("work")) { continue }
+    var fewer = copy rows
+    fewer.remove(index)
+    expect build_statement(shuffled_log(fewer, seed), charter) fails :bad_log(_)
+    expect build_statement(shuffled_log(rows + [row], seed), charter) fails :bad_log(_)
+  }
+}
+
 test "a range of times isn't billed as a time in another zone" {
   log = day_in_port.replace("00:00,arrived", "00:00-02:00,arrived")
   expect build_statement(log, least_terms) fails :bad_log(_)
@@ -326,7 +342,7 @@ fn case_file(name: Str) -> Text {
 }
 
 test "prints each case's statement" with scenarios {
-  name = each("weekend", "nights_and_dates", "repeated_hour", "overtime_excused")
+  name = each("weekend", "nights_and_dates", "repeated_hour", "overtime_excused", "overtime_counts")
   with_files(case_file("{name}.csv"), case_file("{name}.terms"), () => {
     expect run_command("log.csv terms.txt")
       == CommandResult { stdout: case_file("{name}.statement") }
@@ -349,8 +365,19 @@ test "overtime that the terms don't provide for gives no statement" with scenari
   with_files(case_file("overtime_excused.csv"), charter, () => {
     expect run_command("log.csv terms.txt") == CommandResult {
       exit_code: 1,
-      stderr: "log.csv:4: the log has overtime, so the terms need 'overtime = excused'\n"
-        + "demurrage: no statement was made\n",
+      stderr: "log.csv:4: the log has overtime, so the terms need 'overtime = excused' or "
+        + "'overtime = counts'\ndemurrage: no statement was made\n",
     }
   })
+}
+
+test "a logged stoppage is never cut, or taken for overtime, whatever it's called" {
+  cause = each("holiday", "overtime", "time off (daily 00:00 to 12:00)")
+  log = day_with_rain("29 01:00", "29 02:00").replace("rain", cause)
+    + "2026-03-29 00:00,work started,\n"
+    + "2026-03-29 00:00,overtime began,\n2026-03-29 12:00,overtime ended,\n"
+  charter = least_terms
+    + "holiday = 2026-03-29\ntime off = daily 00:00 to 12:00\n"
+    + "overtime = counts\nexcused in laytime = {cause}"
+  expect build_statement(log, charter).contains("AMOUNT OWED: 100.00 EUR\n")
 }

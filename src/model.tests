@@ -56,6 +56,8 @@ pub type Voyage {
   has_sundays_off: Bool,
   feast_day: Int,  // counted from the Saturday
   time_off: List<Off> = [],
+  overtime_term: Text? = none,
+  overtime: List<(Int, Int)> = [],  // each start and end
 }
 
 // Most are within a minute of one of a few instants, so that things often meet or nearly meet.
@@ -101,7 +103,7 @@ fn draw_reading(edit rng: random.Rng, harbor: Harbor) -> Int {
   max(harbor.change + 15 * (rng.below(11) - 5), 0)
 }
 
-// The same stay, under a charter that may have time off.
+// The same stay, under a charter that may have time off and a rule for overtime.
 pub fn Voyage.with_working_hours(take self, seed: u64) -> Voyage {
   var rng = random.new(~seed)
   for _ in 0..rng.below(4) {
@@ -110,6 +112,12 @@ pub fn Voyage.with_working_hours(take self, seed: u64) -> Voyage {
     if (to - from) % form.cycle == 0 or (form is :dated and to < from) { continue }
     off = Off { form, from, to, writes_24: rng.below(2) == 0 }
     @time_off.append(List.filled(1 + rng.below(2), off))
+  }
+
+  if rng.below(4) > 0 {
+    @overtime_term = if rng.below(4) > 0 { "counts" } else { "excused" }
+    edges = List.filled_by(2 * rng.below(4), _ => draw(edit rng, 10).clamp(@times[3], @times[4]))
+    for pair in edges.sorted().chunks(2) { @overtime.push((pair[0], pair[1])) }
   }
 
   self
@@ -171,6 +179,10 @@ pub fn Voyage.log_rows(self) -> List<Text> {
     rows.push((span.to, "stoppage ended,{span.cause}"))
   }
 
+  for (from, to) in @overtime {
+    rows.append([(from, "overtime began,"), (to, "overtime ended,")])
+  }
+
   rows.map(((time, event)) => {
     repeats = @harbor.change + @harbor.shift <= time < @harbor.change - @harbor.shift
     "{@harbor.written(time, repeats)},{event}"
@@ -190,6 +202,7 @@ pub fn Voyage.terms_text(self) -> Text {
   ]
   if @has_sundays_off { lines.push("holiday = every Sunday") }
   for off in @time_off { lines.push("time off = {off.written(@harbor)}") }
+  if @overtime_term is some(term) { lines.push("overtime = {term}") }
   for cause in Cause.all { lines.push("{cause.term} = {cause.label}") }
   lines.join("\n")
 }
@@ -225,9 +238,34 @@ fn Voyage.closed(self) -> List<Span> {
   spans
 }
 
+// A piece goes on until a different spell of overtime, or none, is being worked.
+fn Voyage.pieces(self, whole: Span) -> List<Span> {
+  if @overtime_term != "counts" { return [whole] }
+  var pieces = List<Span>(), last_spell: Int? = none
+  for minute in whole.from..whole.to {
+    spell = @overtime.find_where(((from, to)) => from <= minute < to)
+    if minute == whole.from or spell != last_spell {
+      pieces.push(
+        if spell is none {
+          Span { ..whole, from: minute }
+        } else {
+          Span { ..whole, from: minute, cause: "overtime in {whole.cause}", effect: "not excused" }
+        }
+      )
+    }
+
+    pieces[pieces.size - 1].to = minute + 1
+    last_spell = spell
+  }
+
+  pieces.filter(piece => piece.from < @times[5] and @times[0] < piece.to)
+}
+
 // All that the statement lists, in its order.
 fn Voyage.spans(self) -> List<Span> {
-  (@logged + @closed()).sorted_by(span => (span.from, span.cause[..]))
+  (@logged + @closed().flat_map(whole => @pieces(whole))).sorted_by(
+    span => (span.from, span.cause[..])
+  )
 }
 
 type Column = laytime | demurrage | excused
@@ -292,7 +330,7 @@ fn Voyage.heading(self) -> Text {
     if delay == 0 { "at {events[event]}" } else { "{length(delay)} after {events[event]}" }
   })
 
-  rows: List<List<Text>> = [
+  var rows: List<List<Text>> = [
     ["Barge", "Heron"],
     ["Times", "{@harbor.zone_name}, with lengths in elapsed hours:minutes"],
     ["Laytime", length(@allowance)],
@@ -303,6 +341,7 @@ fn Voyage.heading(self) -> Text {
     ],
     ["Clock stops", "at {events[@stops_at]}"],
   ]
+  if @overtime_term is some(term) { rows.push(["Overtime", term]) }
   unicode.format_table(rows, [])
 }
 

@@ -15,7 +15,7 @@ import ./time_off { TimeOff }
 pub data Trigger { milestone: Milestone, delay: Minutes }
 
 // Whether a holiday or time off keeps its excuse while it's worked.
-pub type Overtime = excused
+pub type Overtime = excused | counts
 
 pub data Terms {
   barge: Text,
@@ -155,8 +155,8 @@ fn Draft.set(edit self, term: Term, value: Str) {
       else fail expected(value, "a start such as 'at berthed' or '6h after notice given'")
     :clock_stops => @clock_stops = parse_clock_stop(input.normalize(value))
       else fail expected(value, "'at work finished' or 'at departed'")
-    :overtime =>
-      @overtime = Overtime.from_name(input.normalize(value)) else fail expected(value, "'excused'")
+    :overtime => @overtime =
+      Overtime.from_name(input.normalize(value)) else fail expected(value, "'excused' or 'counts'")
     :holiday => if not @holidays.add(value) {
       fail expected(value, "one holiday, such as '2026-12-25 Christmas Day' or 'every Sunday'")
     }

@@ -234,3 +234,10 @@ test "time off that can't be used is reported with its line" {
   expect problems_in(text)
     == ["7: 'Daily 00:00 to 24:00' starts and ends at the same time of its day or week"]
 }
+
+test "overtime is excused or counts, and is given once" {
+  expect parse(least_terms).overtime is none
+  expect parse(least_terms + "Overtime = COUNTS").overtime == :counts
+  expect problems_in(least_terms + "overtime = half\novertime = counts")
+    == ["6: 'half' isn't 'excused' or 'counts'", "7: 'overtime' was already given on line 6"]
+}
