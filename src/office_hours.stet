@@ -1,0 +1,79 @@
+// The hours in which the charter accepts notice.
+import zone { Zone }
+import ./hours { Hours, Weekday }
+import ./input
+import ./laytime { Stoppage }
+import ./minutes { Minute, Span }
+
+pub table BadOfficeHours | message: Str {
+  malformed              | "isn't hours such as 'Monday to Friday 08:00 to 17:00' or 'Saturday 08:00 to 12:00'"
+  same_day               | "names the same day twice"
+  backward               | "doesn't end after it starts"
+}
+
+// Each value as the statement spells it, in the terms' order, with the hours of each of its days.
+pub type OfficeHours { by_value: Map<Text, List<Hours>> }
+
+pub fn OfficeHours.new() -> OfficeHours { OfficeHours { by_value: Map() } }
+
+pub fn OfficeHours.are_given(self) -> Bool { not @by_value.is_empty() }
+
+pub fn OfficeHours.describe(self) -> Text { @by_value.keys().join(", ") }
+
+pub fn OfficeHours.add(edit self, text: Str) {
+  value = input.normalize(text)
+  parsed = parse(value)
+  @by_value[hours.spell(value)] = parsed
+}
+
+fn parse(value: Str) -> List<Hours> {
+  match value.words().list() {
+    [day, opens, "to", closes] => on_days([weekday(day)], opens, closes)
+    [first, "to", last, opens, "to", closes] =>
+      on_days(days_from(weekday(first), weekday(last)), opens, closes)
+    else => fail BadOfficeHours.malformed
+  }
+}
+
+fn weekday(word: Str) -> Weekday { Weekday.from_name(word) else fail BadOfficeHours.malformed }
+
+// The days may wrap around the end of the week.
+fn days_from(first: Weekday, last: Weekday) -> List<Weekday> {
+  if first == last { fail BadOfficeHours.same_day }
+  length = (last.number - first.number).floor_mod(7)
+  Weekday.all.filter(day => (day.number - first.number).floor_mod(7) <= length)
+}
+
+fn on_days(days: [Weekday], opens: Str, closes: Str) -> List<Hours> {
+  from = hours.parse_time_of_day(opens) else fail BadOfficeHours.malformed
+  to = hours.parse_time_of_day(closes) else fail BadOfficeHours.malformed
+  if to <= from { fail BadOfficeHours.backward }
+  days.map(day => Hours { from: day.midnight() + from, to: day.midnight() + to, repeats: :weekly })
+}
+
+// Returns each opening of the office that overlaps this time, whether or not it's a holiday.
+pub fn OfficeHours.during(self, time: Span, port_zone: Zone) -> List<Span> {
+  var openings = List<Span>()
+  for _, days in @by_value {
+    for day in days { openings.append(day.during(time, port_zone)) }
+  }
+
+  openings
+}
+
+// Returns the first minute of this time that's in an opening, and in no holiday or time off.
+pub fn first_open_minute(time: Span, openings: [Span], closed: [Stoppage]) -> Minute? {
+  closures = closed.sorted_by(closure => closure.from)
+  var minute = time.from, passed = 0
+  for opening in openings.sorted_by(opening => opening.from) {
+    minute = max(minute, opening.from)
+    while passed < closures.size and closures[passed].from <= minute {
+      minute = max(minute, closures[passed].to)
+      passed += 1
+    }
+
+    if minute < min(opening.to, time.to) { return minute }
+  }
+
+  none
+}
