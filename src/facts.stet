@@ -5,10 +5,15 @@ import ./event_log { Entry, Event, Milestone }
 import ./input { Problem }
 import ./laytime { Excuse, Stay, Stoppage }
 import ./minutes { Minute, Span }
+import ./office_hours
 import ./overtime
 import ./terms { Terms }
 
-pub data Facts { milestones: Map<Milestone, Entry>, stay: Stay }
+pub data Facts {
+  milestones: Map<Milestone, Entry>,
+  notice_took_effect: Minute?,  // none if it wasn't given, or the office didn't open in time
+  stay: Stay,
+}
 
 // The entries may be in any order.
 pub fn establish(entries: [Entry], terms: Terms) -> Facts {
@@ -37,16 +42,28 @@ pub fn establish(entries: [Entry], terms: Terms) -> Facts {
   spells = find_overtime(entries, milestones, terms, edit problems)
   input.reject_if_any(problems)
 
+  (arrived, departed) = (time_of(:arrived, milestones), time_of(:departed, milestones))
+  in_port = Span { from: arrived, to: departed }
+  closed = closed_times(terms, in_port)
+  notice_took_effect = if milestones.get(:notice_given) is some(notice) {
+    takes_effect(Span { from: notice.time, to: departed }, terms, closed)
+  } else {
+    none
+  }
+
   // A notice period may outlast the work, and then the clock never runs.
   clock_stops = time_of(terms.clock_stops, milestones)
   var clock_starts = clock_stops
   for trigger in terms.clock_starts {
-    clock_starts = min(clock_starts, time_of(trigger.milestone, milestones) + trigger.delay)
+    since = if trigger.milestone is :notice_given {
+      notice_took_effect else continue
+    } else {
+      time_of(trigger.milestone, milestones)
+    }
+
+    clock_starts = min(clock_starts, since + trigger.delay)
   }
 
-  (arrived, departed) = (time_of(:arrived, milestones), time_of(:departed, milestones))
-  in_port = Span { from: arrived, to: departed }
-  closed = closed_times(terms, in_port)
   stoppages.append(
     if terms.overtime == :counts { overtime.cut(closed, spells, in_port) } else { closed }
   )
@@ -63,13 +80,20 @@ pub fn establish(entries: [Entry], terms: Terms) -> Facts {
     stoppages,
   }
 
-  Facts { milestones, stay }
+  Facts { milestones, notice_took_effect, stay }
 }
 
 // Returns the holidays and the time off that overlap the stay, each of them whole.
 pub fn closed_times(terms: Terms, stay: Span) -> List<Stoppage> {
   terms.holidays.during(stay.from, stay.to, terms.port_zone)
     + terms.time_off.during(stay, terms.port_zone)
+}
+
+// Returns when notice takes effect, given the time from when it was given until departure.
+fn takes_effect(waiting: Span, terms: Terms, closed: [Stoppage]) -> Minute? {
+  if not terms.office_hours.are_given() { return waiting.from }
+  openings = terms.office_hours.during(waiting, terms.port_zone)
+  office_hours.first_open_minute(waiting, openings, closed)
 }
 
 fn time_of(milestone: Milestone, milestones: Map<Milestone, Entry>) -> Minute {

@@ -44,6 +44,9 @@ table Form | cycle: Int {
   dated    | 1_000_000  // too long for it to come again
 }
 
+// Its days are counted from the Saturday.
+data Office { first_day: Int, days: Int, opens: Int, closes: Int }
+
 pub type Voyage {
   harbor: Harbor,
   times: List<Int>,  // of each of the events
@@ -58,6 +61,7 @@ pub type Voyage {
   time_off: List<Off> = [],
   overtime_term: Text? = none,
   overtime: List<(Int, Int)> = [],  // each start and end
+  offices: List<Office> = [],
 }
 
 // Most are within a minute of one of a few instants, so that things often meet or nearly meet.
@@ -103,7 +107,11 @@ fn draw_reading(edit rng: random.Rng, harbor: Harbor) -> Int {
   max(harbor.change + 15 * (rng.below(11) - 5), 0)
 }
 
-// The same stay, under a charter that may have time off and a rule for overtime.
+fn draw_time_of_day(edit rng: random.Rng, harbor: Harbor) -> Int {
+  if rng.below(6) == 0 { 1440 } else { draw_reading(edit rng, harbor) % 1440 }
+}
+
+// The same stay, under a charter that may have time off, a rule for overtime and office hours.
 pub fn Voyage.with_working_hours(take self, seed: u64) -> Voyage {
   var rng = random.new(~seed)
   for _ in 0..rng.below(4) {
@@ -118,6 +126,15 @@ pub fn Voyage.with_working_hours(take self, seed: u64) -> Voyage {
     @overtime_term = if rng.below(4) > 0 { "counts" } else { "excused" }
     edges = List.filled_by(2 * rng.below(4), _ => draw(edit rng, 10).clamp(@times[3], @times[4]))
     for pair in edges.sorted().chunks(2) { @overtime.push((pair[0], pair[1])) }
+  }
+
+  for _ in 0..rng.below(4) {
+    [opens, closes] = List.filled_by(2, _ => draw_time_of_day(edit rng, @harbor)).sorted() else {
+      panic("there are two")
+    }
+
+    office = Office { first_day: rng.below(7), days: 1 + rng.below(7), opens, closes }
+    if opens < closes { @offices.append(List.filled(1 + rng.below(2), office)) }
   }
 
   self
@@ -141,6 +158,11 @@ fn Harbor.reaches(self, reading: Int) -> Int {
 }
 
 fn time_of_day(minutes: Int) -> Text { length(minutes).pad_start(5, '0') }
+
+fn Office.written(self) -> Text {
+  last: Text = if @days > 1 { " to {weekdays[(@first_day + @days - 1) % 7]}" } else { "" }
+  "{weekdays[@first_day]}{last} {time_of_day(@opens)} to {time_of_day(@closes)}"
+}
 
 fn Off.written(self, harbor: Harbor) -> Text {
   ends = [@from, @to].map(reading => {
@@ -203,6 +225,7 @@ pub fn Voyage.terms_text(self) -> Text {
   if @has_sundays_off { lines.push("holiday = every Sunday") }
   for off in @time_off { lines.push("time off = {off.written(@harbor)}") }
   if @overtime_term is some(term) { lines.push("overtime = {term}") }
+  for office in @offices { lines.push("office hours = {office.written()}") }
   for cause in Cause.all { lines.push("{cause.term} = {cause.label}") }
   lines.join("\n")
 }
@@ -268,6 +291,30 @@ fn Voyage.spans(self) -> List<Span> {
   )
 }
 
+fn Voyage.notice_takes_effect(self) -> Int? {
+  if @offices.is_empty() { return @times[1] }
+  var open = List<(Int, Int)>()
+  for office in @offices {
+    for day in office.first_day - 7..office.first_day + 7 {
+      if (day - office.first_day).floor_mod(7) >= office.days { continue }
+      midnight = day * 1440
+      open.push(
+        (@harbor.reaches(midnight + office.opens), @harbor.reaches(midnight + office.closes))
+      )
+    }
+  }
+
+  closed = @closed()
+  for minute in @times[1]..@times[5] {
+    if open.any(((from, to)) => from <= minute < to)
+        and not closed.any(span => span.from <= minute < span.to) {
+      return minute
+    }
+  }
+
+  none
+}
+
 type Column = laytime | demurrage | excused
 data Line { from: Int, to: Int, column: Column, reason: Text }
 
@@ -296,8 +343,13 @@ fn judge(minute: Int, spans: [Span], has_laytime: Bool) -> (Column, Text) {
 // A line goes on until its reason changes, or a stoppage begins while the clock is running.
 fn Voyage.lines(self, spans: [Span]) -> List<Line> {
   var lines = List<Line>(), counted = 0
+  notice = @notice_takes_effect()
   for minute in @times[0]..@times[5] {
-    has_started = @triggers.any(((event, delay)) => @times[event] + delay <= minute)
+    has_started = @triggers.any(((event, delay)) => {
+      since: Int? = if event == 1 { notice } else { @times[event] }
+      since is some(time) and time + delay <= minute
+    })
+
     has_stopped = minute >= @times[@stops_at]
     verdict: (Column, Text) = if has_stopped {
       (:excused, "clock stopped at {events[@stops_at]}")
@@ -341,6 +393,11 @@ fn Voyage.heading(self) -> Text {
     ],
     ["Clock stops", "at {events[@stops_at]}"],
   ]
+  if not @offices.is_empty() {
+    values = Set.of(@offices.map(office => office.written()))
+    rows.push(["Office hours", values.keys().join(", ")])
+  }
+
   if @overtime_term is some(term) { rows.push(["Overtime", term]) }
   unicode.format_table(rows, [])
 }
@@ -361,6 +418,13 @@ pub fn Voyage.statement(self) -> Text {
   var event_rows = List<List<Text>>()
   for index in [0, 1, 2, 3, 4, 5].sorted_by(index => @times[index]) {
     event_rows.push([@show(@times[index], offsets), events[index]])
+  }
+
+  if @notice_takes_effect() is some(minute) and minute > @times[1] {
+    event_rows.insert(@times.count(time => time <= minute), [
+      @show(minute, offsets),
+      "notice took effect",
+    ])
   }
 
   var span_rows: List<List<Text>> = [["From", "To", "Cause", "Under the charter"]]

@@ -63,6 +63,7 @@ fn terms_table(terms: Terms) -> Text {
     ["Clock starts", clock_starts],
     ["Clock stops", "at {terms.clock_stops.label}"],
   ])
+  if terms.office_hours.are_given() { rows.push(["Office hours", terms.office_hours.describe()]) }
   if terms.overtime is some(overtime) { rows.push(["Overtime", overtime.name]) }
   unicode.format_table(rows, [])
 }
@@ -81,15 +82,18 @@ fn describe_money(amount: Money, terms: Terms) -> Text {
 }
 
 fn events_table(facts: Facts, clock: PortClock) -> Text {
-  var events = List<(Minute, Milestone)>()
+  var events = List<(Minute, Str)>()
   for milestone in Milestone.all {
-    if facts.milestones.get(milestone) is some(entry) { events.push((entry.time, milestone)) }
+    if facts.milestones.get(milestone) is some(entry) { events.push((entry.time, milestone.label)) }
+  }
+
+  // It's added last so that it's last among its minute's events.
+  if facts.notice_took_effect is some(time) and time != facts.milestones[:notice_given].time {
+    events.push((time, "notice took effect"))
   }
 
   var rows = List<List<Text>>()
-  for (time, milestone) in events.sorted_by(event => event.0) {
-    rows.push([clock.show(time), milestone.label])
-  }
+  for (time, label) in events.sorted_by(event => event.0) { rows.push([clock.show(time), label]) }
 
   unicode.format_table(rows, [])
 }

@@ -9,6 +9,7 @@ import ./holidays { Holidays }
 import ./input { Problem, Rejected }
 import ./laytime { Excuse }
 import ./minutes { Minutes }
+import ./office_hours { OfficeHours }
 import ./time_off { TimeOff }
 
 // Such as "6h after notice given".
@@ -29,6 +30,7 @@ pub data Terms {
   holidays: Holidays,
   time_off: TimeOff,
   overtime: Overtime?,
+  office_hours: OfficeHours,
   excuses: Map<Text, Excuse>,  // by cause
 }
 
@@ -44,6 +46,7 @@ table Term           | label: Str           | is_required: Bool | may_repeat: Bo
   overtime           | "overtime"           | false             | false
   holiday            | "holiday"            | false             | true
   time_off           | "time off"           | false             | true
+  office_hours       | "office hours"       | false             | true
   excused_in_laytime | "excused in laytime" | false             | true
   excused_throughout | "excused throughout" | false             | true
   not_excused        | "not excused"        | false             | true
@@ -63,6 +66,7 @@ type Draft {
   holidays: Holidays = Holidays.new(),
   time_off: TimeOff = TimeOff.new(),
   overtime: Overtime? = none,
+  office_hours: OfficeHours = OfficeHours.new(),
   excuses: Map<Text, Excuse> = Map(),
 }
   claim limits_weather(@excuses)
@@ -163,6 +167,9 @@ fn Draft.set(edit self, term: Term, value: Str) {
     :time_off => @time_off.add(value) catch reason {
       fail Problem { message: "'{value}' {reason.message}" }
     }
+    :office_hours => @office_hours.add(value) catch reason {
+      fail Problem { message: "'{value}' {reason.message}" }
+    }
     :excused_in_laytime => @add_causes(value, :in_laytime)
     :excused_throughout => @add_causes(value, :throughout)
     :not_excused => @add_causes(value, :not_excused)
@@ -184,6 +191,7 @@ fn Draft.finish(self) -> Terms? {
     holidays: @holidays,
     time_off: @time_off,
     overtime: @overtime,
+    office_hours: @office_hours,
     excuses: @excuses,
   }
 }

@@ -241,3 +241,8 @@ test "overtime is excused or counts, and is given once" {
   expect problems_in(least_terms + "overtime = half\novertime = counts")
     == ["6: 'half' isn't 'excused' or 'counts'", "7: 'overtime' was already given on line 6"]
 }
+
+test "office hours that can't be used are reported with their line" {
+  text = least_terms + "office hours = Monday 08:00 to 17:00\noffice hours = Friday 22:00 to 06:00"
+  expect problems_in(text) == ["7: 'Friday 22:00 to 06:00' doesn't end after it starts"]
+}
