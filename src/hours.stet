@@ -1,6 +1,6 @@
 // Hours on the port's clocks, which may come again each day or each week.
 import zone { Zone }
-import ./minutes { Reading, Span }
+import ./minutes { Reading, Span, max_offset }
 
 pub type TimeOfDay = Int where 0 <= it <= 1440
 
@@ -38,11 +38,32 @@ pub table Cycle | minutes: Int {
 // If they repeat, `from` and `to` are those of any one occurrence.
 pub data Hours { from: Reading, to: Reading, repeats: Cycle? }
 
-// The zone library keeps every offset from UTC under this many minutes.
-const max_offset = 8 * 24 * 60
+// Holds if the span is the occurrence that comes this many days or weeks after the given one.
+pub spec fn Hours.is_nth(self, count: Int, span: Span, port_zone: Zone) -> Bool {
+  shift = match @repeats {
+    none => 0
+    some(:daily) => count * 24 * 60
+    some(:weekly) => count * 7 * 24 * 60
+  }
+
+  Reading.of(@from + shift) is some(from)
+    and Reading.of(@to + shift) is some(to)
+    and span.from == minutes.first_showing(from, port_zone)
+    and span.to == minutes.first_showing(to, port_zone)
+}
+
+pub spec fn Hours.includes(self, span: Span, port_zone: Zone) -> Bool {
+  any count: Int { @is_nth(count, span, port_zone) }
+}
 
 // Returns each occurrence that overlaps the stay, whole and in order.
 pub fn Hours.during(self, stay: Span, port_zone: Zone) -> List<Span> {
+  // Each is an occurrence that overlaps the stay, and none of those is left out.
+  claim every span in result { @includes(span, port_zone) and span.overlaps(stay) }
+  claim every span: Span {
+    if @includes(span, port_zone) and span.overlaps(stay) { result.has(span) }
+  }
+
   var step = 0, first = 0, last = 0
   if @repeats is some(cycle) {
     step = cycle.minutes
@@ -52,11 +73,19 @@ pub fn Hours.during(self, stay: Span, port_zone: Zone) -> List<Span> {
 
   var spans = List<Span>()
   for count in first..last + 1 {
+    invariant every span in spans { @includes(span, port_zone) and span.overlaps(stay) }
+    invariant every done in first..count {
+      every span: Span {
+        if @is_nth(done, span, port_zone) and span.overlaps(stay) { spans.has(span) }
+      }
+    }
+
     span = Span {
       from: minutes.first_showing(@from + count * step, port_zone),
       to: minutes.first_showing(@to + count * step, port_zone),
     }
 
+    prove @is_nth(count, span, port_zone)
     if span.overlaps(stay) { spans.push(span) }
   }
 

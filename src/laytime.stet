@@ -1,7 +1,7 @@
 // Divides a barge's stay into periods, and decides which of them count.
 part laytime_proofs
 
-import ./minutes { Minute, Minutes }
+import ./minutes { Minute, Minutes, Span }
 
 // When the charter lets a stoppage stop the clock.
 pub type Excuse = not_excused | in_laytime | throughout
@@ -36,6 +36,8 @@ pub data Totals { laytime: Minutes = 0, demurrage: Minutes = 0, excused: Minutes
 pub data TimeSheet { periods: List<Period>, totals: Totals }
 
 pub fn Period.length(self) -> Int { @to - @from }
+
+pub fn Stoppage.span(self) -> Span { Span { from: @from, to: @to } }
 
 pub fn Stoppage.stops_clock(self, laytime_left: Int) -> Bool {
   match @excuse {

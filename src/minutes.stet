@@ -21,7 +21,10 @@ pub fn Span.overlaps(self, stay: Span) -> Bool {
 
 // What the port's clocks show, as minutes since they showed 1970-01-01 00:00. It isn't an instant,
 // since they may show it twice or never.
-pub type Reading = Int where -max_minutes / 2 <= it <= max_minutes
+pub type Reading = Int where time.min_millis / 60_000 <= it <= time.max_millis / 60_000
+
+// The zone library keeps every offset from UTC under this many minutes.
+pub const max_offset = 8 * 24 * 60
 
 pub table BadTime | message: Str {
   malformed       | "isn't a date and time such as 2026-12-24 06:30"
@@ -70,6 +73,8 @@ pub fn start_of_day(date: time.Date, port_zone: Zone) -> Minute {
 
 // Returns the first minute at which the port's clocks show this reading or a later one.
 pub fn first_showing(reading: Reading, port_zone: Zone) -> Minute {
+  claim reading - max_offset <= result <= reading + max_offset
+
   as_utc = moment_of(reading)
   local = zone.LocalTime { date: time.date(as_utc), time: time.time_of_day(as_utc) }
   match port_zone.to_moment(local) {

@@ -8,7 +8,7 @@ pub fn cut(closed: [Stoppage], spells: [Span], stay: Span) -> List<Stoppage> {
   worked = spells.filter(spell => spell.from < spell.to)
   var pieces = List<Stoppage>()
   for whole in closed { pieces.append(pieces_of(whole, worked)) }
-  pieces.retain(piece => Span { from: piece.from, to: piece.to }.overlaps(stay))
+  pieces.retain(piece => piece.span().overlaps(stay))
   pieces
 }
 

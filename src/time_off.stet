@@ -60,13 +60,39 @@ fn midnight_on(word: Str) -> Reading {
   date.day_number() * 1440
 }
 
+// Holds if the stoppage is a whole occurrence, which stops the clock only while laytime remains.
+pub spec fn TimeOff.includes(self, stoppage: Stoppage, port_zone: Zone) -> Bool {
+  stoppage.excuse is :in_laytime
+    and @by_cause.get(stoppage.cause) is some(off)
+    and off.includes(stoppage.span(), port_zone)
+}
+
 // Returns a stoppage for each occurrence that overlaps the stay.
 pub fn TimeOff.during(self, stay: Span, port_zone: Zone) -> List<Stoppage> {
+  claim every stoppage: Stoppage {
+    result.has(stoppage) == (@includes(stoppage, port_zone) and stoppage.span().overlaps(stay))
+  }
+
   var stoppages = List<Stoppage>()
   for cause, off in @by_cause {
-    for span in off.during(stay, port_zone) {
-      stoppages.push(Stoppage { from: span.from, to: span.to, cause, excuse: :in_laytime })
+    invariant every stoppage: Stoppage {
+      stoppages.has(stoppage)
+        == (@includes(stoppage, port_zone)
+          and stoppage.span().overlaps(stay)
+          and not _rest.has(stoppage.cause))
     }
+
+    spans = off.during(stay, port_zone)
+    found = spans.map(span => Stoppage { from: span.from, to: span.to, cause, excuse: :in_laytime })
+    prove @by_cause.get(cause) == off
+    prove every stoppage: Stoppage {
+      found.has(stoppage)
+        == (stoppage.cause == cause
+          and stoppage.excuse is :in_laytime
+          and spans.has(stoppage.span()))
+    }
+
+    stoppages.append(found)
   }
 
   stoppages
