@@ -64,7 +64,11 @@ pub spec fn adds_up(periods: [Period], totals: Totals) -> Bool {
 }
 
 pub spec fn is_covered(stay: Stay, minute: Int, excuse: Excuse) -> Bool {
-  any stoppage in stay.stoppages {
+  covers(stay.stoppages, minute, excuse)
+}
+
+pub spec fn covers(stoppages: [Stoppage], minute: Int, excuse: Excuse) -> Bool {
+  any stoppage in stoppages {
     stoppage.excuse == excuse and stoppage.from <= minute < stoppage.to
   }
 }

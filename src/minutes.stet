@@ -19,6 +19,10 @@ pub fn Span.overlaps(self, stay: Span) -> Bool {
   @from < @to and @from < stay.to and stay.from < @to
 }
 
+pub spec fn is_in_any(spans: [Span], minute: Int) -> Bool {
+  any span in spans { span.from <= minute < span.to }
+}
+
 // What the port's clocks show, as minutes since they showed 1970-01-01 00:00. It isn't an instant,
 // since they may show it twice or never.
 pub type Reading = Int where time.min_millis / 60_000 <= it <= time.max_millis / 60_000

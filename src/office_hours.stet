@@ -3,7 +3,7 @@ import zone { Zone }
 import ./hours { Hours, Weekday }
 import ./input
 import ./laytime { Stoppage }
-import ./minutes { Minute, Span }
+import ./minutes { Minute, Span, is_in_any }
 
 pub table BadOfficeHours | message: Str {
   malformed              | "isn't hours such as 'Monday to Friday 08:00 to 17:00' or 'Saturday 08:00 to 12:00'"
@@ -51,8 +51,20 @@ fn on_days(days: [Weekday], opens: Str, closes: Str) -> List<Hours> {
   days.map(day => Hours { from: day.midnight() + from, to: day.midnight() + to, repeats: :weekly })
 }
 
+// Holds if the span is one day's office hours.
+pub spec fn OfficeHours.includes(self, span: Span, port_zone: Zone) -> Bool {
+  any _, days in @by_value {
+    any day in days { day.includes(span, port_zone) }
+  }
+}
+
 // Returns each opening of the office that overlaps this time, whether or not it's a holiday.
 pub fn OfficeHours.during(self, time: Span, port_zone: Zone) -> List<Span> {
+  claim every span in result { @includes(span, port_zone) }
+  claim every span: Span {
+    if @includes(span, port_zone) and span.overlaps(time) { result.has(span) }
+  }
+
   var openings = List<Span>()
   for _, days in @by_value {
     for day in days { openings.append(day.during(time, port_zone)) }
@@ -61,13 +73,40 @@ pub fn OfficeHours.during(self, time: Span, port_zone: Zone) -> List<Span> {
   openings
 }
 
+pub spec fn is_closed(closed: [Stoppage], minute: Int) -> Bool {
+  any closure in closed { closure.from <= minute < closure.to }
+}
+
 // Returns the first minute of this time that's in an opening, and in no holiday or time off.
 pub fn first_open_minute(time: Span, openings: [Span], closed: [Stoppage]) -> Minute? {
+  claim if result is some(first) {
+    time.from <= first < time.to and is_in_any(openings, first) and not is_closed(closed, first)
+  }
+
+  claim every earlier in time.from..(result else time.to) {
+    not is_in_any(openings, earlier) or is_closed(closed, earlier)
+  }
+
   closures = closed.sorted_by(closure => closure.from)
   var minute = time.from, passed = 0
-  for opening in openings.sorted_by(opening => opening.from) {
+  in_order = openings.sorted_by(opening => opening.from)
+  for at, opening in in_order {
+    invariant time.from <= minute and 0 <= passed <= closures.size
+    invariant every i in 0..passed { closures[i].to <= minute }
+    invariant every i in 0..at { min(in_order[i].to, time.to) <= minute }
+    invariant every earlier in time.from..min(minute, time.to) {
+      not is_in_any(in_order, earlier) or is_closed(closures, earlier)
+    }
+
     minute = max(minute, opening.from)
     while passed < closures.size and closures[passed].from <= minute {
+      invariant time.from <= minute and opening.from <= minute and 0 <= passed <= closures.size
+      invariant every i in 0..passed { closures[i].to <= minute }
+      invariant every i in 0..at { min(in_order[i].to, time.to) <= minute }
+      invariant every earlier in time.from..min(minute, time.to) {
+        not is_in_any(in_order, earlier) or is_closed(closures, earlier)
+      }
+
       minute = max(minute, closures[passed].to)
       passed += 1
     }

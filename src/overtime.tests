@@ -1,3 +1,5 @@
+import ./minutes { Minute }
+
 // Cuts a holiday that lasts from minute 10 to minute 20.
 fn pieces(spells: [(Minute, Minute)], arrived: Minute = 0, departed: Minute = 30) -> List<Text> {
   holiday = Stoppage { from: 10, to: 20, cause: "holiday", excuse: :in_laytime }
