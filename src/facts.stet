@@ -7,7 +7,7 @@ import ./laytime { Excuse, Stay, Stoppage }
 import ./minutes { Minute, Span }
 import ./office_hours
 import ./overtime
-import ./terms { Terms }
+import ./terms { Terms, Trigger }
 
 pub data Facts {
   milestones: Map<Milestone, Entry>,
@@ -25,13 +25,18 @@ pub fn establish(entries: [Entry], terms: Terms) -> Facts {
 
   // The stay is the one that the log and the terms describe.
   claim if succeeds { holds_milestones(result.milestones, entries) }
-  claim if succeeds { has_logged_times(result.stay, entries, terms) }
+  claim if succeeds { has_logged_times(result, entries, terms) }
   claim if succeeds { result.stay.allowance == terms.allowance }
   claim if succeeds {
-    has_logged_stoppages(result.stay, entries, terms, closed_times(terms, Span {
-      from: result.stay.arrived,
-      to: result.stay.departed,
-    }))
+    has_notice_in_effect(result, terms, closed_times(terms, result.stay.span()))
+  }
+
+  claim if succeeds {
+    closed = closed_times(terms, result.stay.span())
+    any listed: List<Stoppage> {
+      has_logged_stoppages(result.stay, entries, terms, listed)
+        and stand_for(listed, closed, result.stay.span(), entries, terms)
+    }
   }
 
   var problems = List<Problem>()
@@ -54,7 +59,16 @@ pub fn establish(entries: [Entry], terms: Terms) -> Facts {
   // A notice period may outlast the work, and then the clock never runs.
   clock_stops = time_of(terms.clock_stops, milestones)
   var clock_starts = clock_stops
-  for trigger in terms.clock_starts {
+  for at, trigger in terms.clock_starts {
+    invariant arrived <= clock_starts <= clock_stops
+    invariant is_first_start(
+      clock_starts,
+      clock_stops,
+      terms.clock_starts[..at],
+      entries,
+      notice_took_effect,
+    )
+
     since = if trigger.milestone is :notice_given {
       notice_took_effect else continue
     } else {
@@ -64,9 +78,16 @@ pub fn establish(entries: [Entry], terms: Terms) -> Facts {
     clock_starts = min(clock_starts, since + trigger.delay)
   }
 
-  stoppages.append(
-    if terms.overtime == :counts { overtime.cut(closed, spells, in_port) } else { closed }
-  )
+  spec uncut = closed
+  listed = if terms.overtime == :counts { overtime.cut(closed, spells, in_port) } else { closed }
+  prove every minute: Int {
+    minutes.is_in_any(spells, minute)
+      == is_in_a_pair(overtime_starts(entries), overtime_ends(entries), minute)
+  }
+
+  prove stand_for(listed, uncut, in_port, entries, terms)
+  spec added = listed
+  stoppages.append(listed)
   stoppages.sort_by(stoppage => (stoppage.from, stoppage.cause[..]))
 
   // A Stay's times are checked as it's made, and this shows that no accepted log can fail there.
@@ -80,17 +101,27 @@ pub fn establish(entries: [Entry], terms: Terms) -> Facts {
     stoppages,
   }
 
+  prove has_logged_stoppages(stay, entries, terms, added)
   Facts { milestones, notice_took_effect, stay }
 }
 
 // Returns the holidays and the time off that overlap the stay, each of them whole.
 pub fn closed_times(terms: Terms, stay: Span) -> List<Stoppage> {
+  claim every stoppage in result { stoppage.excuse is :in_laytime }
+  claim every stoppage: Stoppage {
+    result.has(stoppage)
+      == (terms.holidays.during(stay.from, stay.to, terms.port_zone).has(stoppage)
+        or (terms.time_off.includes(stoppage, terms.port_zone) and stoppage.span().overlaps(stay)))
+  }
+
   terms.holidays.during(stay.from, stay.to, terms.port_zone)
     + terms.time_off.during(stay, terms.port_zone)
 }
 
 // Returns when notice takes effect, given the time from when it was given until departure.
 fn takes_effect(waiting: Span, terms: Terms, closed: [Stoppage]) -> Minute? {
+  claim is_effect_of_notice(result, waiting, terms, closed)
+
   if not terms.office_hours.are_given() { return waiting.from }
   openings = terms.office_hours.during(waiting, terms.port_zone)
   office_hours.first_open_minute(waiting, openings, closed)
@@ -292,13 +323,58 @@ fn find_overtime(
   terms: Terms,
   edit problems: List<Problem>,
 ) -> List<Span> {
-  logged = entries.filter(entry => entry.is_overtime())
-  if logged.first() is some(first) and terms.overtime is none {
+  proved require if problems.is_empty() { holds_milestones(milestones, entries) }
+  claim problems.is_empty() == ((old problems).is_empty() and overtime_agrees(entries, terms))
+  claim if problems.is_empty() {
+    overtime.are_in_turn(result)
+      and result.size == overtime_starts(entries).size
+      and every n, spell in result {
+        spell.from == overtime_starts(entries)[n].time
+          and spell.to == overtime_ends(entries)[n].time
+      }
+  }
+
+  first = entries.first_where(entry => entry.is_overtime()) else return []
+  if terms.overtime is none {
     message = "the log has overtime, so the terms need 'overtime = excused' or 'overtime = counts'"
     problems.push(problem_at(first, message))
   }
 
-  for entry in logged {
+  check_within_work(entries, milestones, edit problems)
+
+  sorted = entries.sorted_by(entry => entry.time)
+  proof stable_sorts_agree(sorted, in_time_order(entries), entries, (a, b) => a.time < b.time)
+  starts = sorted.filter(entry => entry.event == :overtime_began)
+  ends = sorted.filter(entry => entry.event == :overtime_ended)
+  prove starts == overtime_starts(entries) and ends == overtime_ends(entries)
+  prove every j in 0..starts.size {
+    every i in 0..j { starts[i].time <= starts[j].time }
+  }
+
+  prove if take_turns(starts, ends) {
+    every j in 0..starts.size {
+      every i in 0..j {
+        ends[i].time <= starts[i + 1].time and starts[i + 1].time <= starts[j].time
+      }
+    }
+  }
+
+  pair_up("overtime", starts, Deque.of(ends), edit problems)
+}
+
+fn check_within_work(
+  entries: [Entry],
+  milestones: Map<Milestone, Entry>,
+  edit problems: List<Problem>,
+) {
+  proved require if problems.is_empty() { holds_milestones(milestones, entries) }
+  claim problems.is_empty()
+    == ((old problems).is_empty() and every entry in entries {
+      if entry.is_overtime() { is_within_work(entry, entries) }
+    })
+
+  for entry in entries {
+    if not entry.is_overtime() { continue }
     if milestones.get(:work_started) is some(start) and entry.time < start.time {
       problems.push(
         problem_at(entry, "overtime is earlier than 'work started' on line {start.line}")
@@ -307,17 +383,6 @@ fn find_overtime(
       problems.push(problem_at(entry, "overtime is later than 'work finished' on line {end.line}"))
     }
   }
-
-  var turns = CauseEntries {}
-  for entry in logged.sorted_by(entry => entry.time) {
-    if entry.event is :overtime_began {
-      turns.starts.push(entry)
-    } else {
-      turns.ends.push_back(entry)
-    }
-  }
-
-  pair_up("overtime", turns.starts, copy turns.ends, edit problems)
 }
 
 // Matches each start with an end that's no later than the next start.

@@ -10,8 +10,16 @@ pub spec fn count_until(entries: [Entry], event: Event, minute: Int) -> Int {
   entries.count(entry => entry.event == event and entry.time <= minute)
 }
 
+// The same of overtime, if the terms say that it counts.
+pub spec fn is_counted_overtime(entries: [Entry], terms: Terms, minute: Int) -> Bool {
+  terms.overtime == :counts
+    and count_until(entries, :overtime_began, minute)
+      > count_until(entries, :overtime_ended, minute)
+}
+
 // No minute gets an excuse that the log and the terms don't give it, or loses one that they do,
-// whatever the order of the rows. A holiday only ever gives the excuse that ends with laytime.
+// whatever the order of the rows. A holiday or time off only ever gives the excuse that ends with
+// laytime, and that's all that overtime can take away. Pieces outside the stay aren't kept.
 pub proof fn minutes_are_excused_as_logged(
   entries: [Entry],
   terms: Terms,
@@ -19,13 +27,19 @@ pub proof fn minutes_are_excused_as_logged(
   excuse: Excuse,
 ) {
   claim if establish(entries, terms) returns facts
-      and terms.holidays.during(
-        facts.stay.arrived, facts.stay.departed, terms.port_zone,
-      ) returns holidays {
+      and closed_times(terms, facts.stay.span()) returns closed
+      and (terms.overtime != :counts or facts.stay.arrived <= minute < facts.stay.departed) {
     laytime.is_covered(facts.stay, minute, excuse)
       == ((any cause: Text {
         terms.excuses.get(cause) == excuse and is_under_way(entries, cause, minute)
-      }) or (excuse is :in_laytime and any day in holidays { day.from <= minute < day.to }))
+      })
+        or (office_hours.is_closed(closed, minute)
+          and excuse
+            == if is_counted_overtime(entries, terms, minute) {
+              Excuse.not_excused
+            } else {
+              Excuse.in_laytime
+            }))
   }
 
   prove every cause: Text {
@@ -34,26 +48,48 @@ pub proof fn minutes_are_excused_as_logged(
         == is_in_a_pair(starts_of(entries, cause), ends_of(entries, cause), minute)
     }
   } by {
-    under_way_in_a_pair(entries, cause, minute)
+    under_way_in_a_pair(entries, :began(cause), :ended(cause), minute)
+  }
+
+  prove if overtime_agrees(entries, terms) {
+    is_counted_overtime(entries, terms, minute)
+      == (terms.overtime == :counts
+        and is_in_a_pair(overtime_starts(entries), overtime_ends(entries), minute))
+  } by {
+    under_way_in_a_pair(entries, :overtime_began, :overtime_ended, minute)
+  }
+
+  prove if establish(entries, terms) returns facts
+      and closed_times(terms, facts.stay.span()) returns closed
+      and (terms.overtime != :counts or facts.stay.arrived <= minute < facts.stay.departed) {
+    every listed: List<Stoppage> {
+      if stand_for(listed, closed, facts.stay.span(), entries, terms) {
+        laytime.covers(listed, minute, excuse)
+          == (office_hours.is_closed(closed, minute)
+            and excuse
+              == if is_counted_overtime(entries, terms, minute) {
+                Excuse.not_excused
+              } else {
+                Excuse.in_laytime
+              })
+      }
+    }
   }
 }
 
-spec fn is_in_a_pair(starts: [Entry], ends: [Entry], minute: Int) -> Bool {
-  any n in 0..min(starts.size, ends.size) { starts[n].time <= minute < ends[n].time }
-}
+proof fn under_way_in_a_pair(entries: [Entry], start: Event, end: Event, minute: Int) {
+  spec starts = with_event(in_time_order(entries), start)
+  spec ends = with_event(in_time_order(entries), end)
 
-proof fn under_way_in_a_pair(entries: [Entry], cause: Text, minute: Int) {
-  require take_turns(starts_of(entries, cause), ends_of(entries, cause))
-  claim is_under_way(entries, cause, minute)
-    == is_in_a_pair(starts_of(entries, cause), ends_of(entries, cause), minute)
+  require take_turns(starts, ends)
 
-  counts_a_prefix(entries, :began(cause), minute)
-  counts_a_prefix(entries, :ended(cause), minute)
-  (begun, ended) =
-    (count_until(entries, :began(cause), minute), count_until(entries, :ended(cause), minute))
-  prove if begun > ended {
-    starts_of(entries, cause)[ended].time <= minute < ends_of(entries, cause)[ended].time
-  }
+  claim (count_until(entries, start, minute) > count_until(entries, end, minute))
+    == is_in_a_pair(starts, ends, minute)
+
+  counts_a_prefix(entries, start, minute)
+  counts_a_prefix(entries, end, minute)
+  (begun, ended) = (count_until(entries, start, minute), count_until(entries, end, minute))
+  prove if begun > ended { starts[ended].time <= minute < ends[ended].time }
 }
 
 // The entries that have come by some minute are the first ones in order of time.

@@ -65,21 +65,76 @@ pub spec fn holds_milestones(milestones: Map<Milestone, Entry>, entries: [Entry]
     })
 }
 
-// The clock starts at the first of the terms' triggers, unless it has stopped by then.
-pub spec fn has_logged_times(stay: Stay, entries: [Entry], terms: Terms) -> Bool {
+pub spec fn has_logged_times(facts: Facts, entries: [Entry], terms: Terms) -> Bool {
+  stay = facts.stay
   is_logged_at(entries, :arrived, stay.arrived)
     and is_logged_at(entries, :departed, stay.departed)
     and is_logged_at(entries, terms.clock_stops, stay.clock_stops)
-    and (every trigger in terms.clock_starts {
+    and is_first_start(
+      stay.clock_starts, stay.clock_stops, terms.clock_starts, entries, facts.notice_took_effect,
+    )
+}
+
+// The clock starts at the first of the triggers, unless it has stopped by then.
+pub spec fn is_first_start(
+  starts: Int,
+  stops: Int,
+  triggers: [Trigger],
+  entries: [Entry],
+  notice_took_effect: Minute?,
+) -> Bool {
+  (every trigger in triggers {
+    if trigger.milestone is :notice_given {
+      if notice_took_effect is some(time) { starts <= time + trigger.delay }
+    } else {
       every entry in entries {
-        if entry.event == :reached(trigger.milestone) {
-          stay.clock_starts <= entry.time + trigger.delay
-        }
+        if entry.event == :reached(trigger.milestone) { starts <= entry.time + trigger.delay }
+      }
+    }
+  })
+    and (starts == stops or any trigger in triggers {
+      if trigger.milestone is :notice_given {
+        notice_took_effect is some(time) and starts == time + trigger.delay
+      } else {
+        is_logged_at(entries, trigger.milestone, starts - trigger.delay)
       }
     })
-    and (stay.clock_starts == stay.clock_stops or any trigger in terms.clock_starts {
-      is_logged_at(entries, trigger.milestone, stay.clock_starts - trigger.delay)
-    })
+}
+
+// `closed` has the holidays and the time off whole, so it makes no difference if they were worked.
+pub spec fn has_notice_in_effect(facts: Facts, terms: Terms, closed: [Stoppage]) -> Bool {
+  if facts.milestones.get(:notice_given) is some(notice) {
+    is_effect_of_notice(
+      facts.notice_took_effect,
+      Span { from: notice.time, to: facts.stay.departed },
+      terms,
+      closed,
+    )
+  } else {
+    facts.notice_took_effect is none
+  }
+}
+
+// With office hours, it's the first minute of waiting at which notice is accepted, if there is one.
+pub spec fn is_effect_of_notice(
+  effect: Minute?,
+  waiting: Span,
+  terms: Terms,
+  closed: [Stoppage],
+) -> Bool {
+  if not terms.office_hours.are_given() { return effect == waiting.from }
+  (if effect is some(minute) {
+    waiting.from <= minute < waiting.to and accepts_notice(terms, closed, minute)
+  })
+    and every earlier in waiting.from..(effect else waiting.to) {
+      not accepts_notice(terms, closed, earlier)
+    }
+}
+
+pub spec fn accepts_notice(terms: Terms, closed: [Stoppage], minute: Int) -> Bool {
+  not office_hours.is_closed(closed, minute) and any opening: Span {
+    terms.office_hours.includes(opening, terms.port_zone) and opening.from <= minute < opening.to
+  }
 }
 
 pub spec fn in_time_order(entries: [Entry]) -> [Entry] { entries.sorted_by(entry => entry.time) }
@@ -124,13 +179,15 @@ pub spec fn overtime_agrees(entries: [Entry], terms: Terms) -> Bool {
   (terms.overtime is not none or not has_overtime(entries))
     and take_turns(overtime_starts(entries), overtime_ends(entries))
     and every entry in entries {
-      every other in entries {
-        if entry.event is :overtime_began | :overtime_ended {
-          (if other.event == :reached(:work_started) { other.time <= entry.time })
-            and (if other.event == :reached(:work_finished) { entry.time <= other.time })
-        }
-      }
+      if entry.event is :overtime_began | :overtime_ended { is_within_work(entry, entries) }
     }
+}
+
+pub spec fn is_within_work(entry: Entry, entries: [Entry]) -> Bool {
+  every other in entries {
+    (if other.event == :reached(:work_started) { other.time <= entry.time })
+      and (if other.event == :reached(:work_finished) { entry.time <= other.time })
+  }
 }
 
 pub spec fn overtime_starts(entries: [Entry]) -> [Entry] {
@@ -168,18 +225,43 @@ pub spec fn leaves_none_out(
   }
 }
 
-// The stay has the log's stoppages and the holidays, and nothing else.
+// The stay has the log's stoppages and what's listed for holidays and time off, and nothing else.
 pub spec fn has_logged_stoppages(
   stay: Stay,
   entries: [Entry],
   terms: Terms,
-  holidays: [Stoppage],
+  listed: [Stoppage],
 ) -> Bool {
-  (every stoppage in stay.stoppages {
-    holidays.has(stoppage) or is_logged(stoppage, entries, terms)
-  })
-    and (every holiday in holidays { stay.stoppages.has(holiday) })
+  (every stoppage in stay.stoppages { listed.has(stoppage) or is_logged(stoppage, entries, terms) })
+    and (every stoppage in listed { stay.stoppages.has(stoppage) })
     and (every cause: Text { leaves_none_out(stay.stoppages, entries, terms, cause) })
+}
+
+// Holidays and time off are listed whole, unless overtime counts. Their pieces then cover the same
+// minutes of the stay, and only the worked ones aren't excused.
+pub spec fn stand_for(
+  listed: [Stoppage],
+  closed: [Stoppage],
+  stay: Span,
+  entries: [Entry],
+  terms: Terms,
+) -> Bool {
+  if terms.overtime != :counts { return listed == closed }
+  (every piece in listed {
+    piece.span().overlaps(stay) and any whole in closed { overtime.is_part_of(piece, whole) }
+  })
+    and every minute in stay.from..stay.to {
+      is_worked = is_in_a_pair(overtime_starts(entries), overtime_ends(entries), minute)
+      every excuse: Excuse {
+        laytime.covers(listed, minute, excuse)
+          == (office_hours.is_closed(closed, minute)
+            and excuse == if is_worked { Excuse.not_excused } else { Excuse.in_laytime })
+      }
+    }
+}
+
+pub spec fn is_in_a_pair(starts: [Entry], ends: [Entry], minute: Int) -> Bool {
+  any n in 0..min(starts.size, ends.size) { starts[n].time <= minute < ends[n].time }
 }
 
 spec fn groups(by_cause: Map<Text, CauseEntries>, entries: [Entry]) -> Bool {

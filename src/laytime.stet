@@ -37,6 +37,7 @@ pub data TimeSheet { periods: List<Period>, totals: Totals }
 
 pub fn Period.length(self) -> Int { @to - @from }
 
+pub fn Stay.span(self) -> Span { Span { from: @arrived, to: @departed } }
 pub fn Stoppage.span(self) -> Span { Span { from: @from, to: @to } }
 
 pub fn Stoppage.stops_clock(self, laytime_left: Int) -> Bool {
