@@ -5,7 +5,7 @@ import ./event_log { Entry, Event, Milestone }
 import ./input { Problem }
 import ./laytime { Excuse, Stay, Stoppage }
 import ./minutes { Minute, Span }
-import ./office_hours
+import ./office_hours { OfficeHours }
 import ./overtime
 import ./terms { Terms, Trigger }
 
@@ -27,6 +27,7 @@ pub fn establish(entries: [Entry], terms: Terms) -> Facts {
   claim if succeeds { holds_milestones(result.milestones, entries) }
   claim if succeeds { has_logged_times(result, entries, terms) }
   claim if succeeds { result.stay.allowance == terms.allowance }
+  claim if succeeds { closed_times(terms, result.stay.span()) returns _ }
   claim if succeeds {
     has_notice_in_effect(result, terms, closed_times(terms, result.stay.span()))
   }

@@ -77,6 +77,52 @@ pub proof fn minutes_are_excused_as_logged(
   }
 }
 
+// Counting overtime never lowers the bill.
+pub proof fn overtime_never_lowers_the_bill(entries: [Entry], terms: Terms) {
+  require terms.overtime == :excused
+
+  spec stricter = Terms { ..terms, overtime: :counts }
+  claim if establish(entries, terms) returns excused
+      and establish(entries, stricter) returns counted {
+    laytime.minutes_over(excused.stay) <= laytime.minutes_over(counted.stay)
+  }
+
+  if establish(entries, terms) returns excused and establish(entries, stricter) returns counted {
+    prove closed_times(terms, excused.stay.span()) returns _
+    prove closed_times(stricter, counted.stay.span()) returns _
+    prove counted.stay.span() == excused.stay.span()
+    prove counted.stay.clock_stops == excused.stay.clock_stops
+    prove closed_times(stricter, counted.stay.span()) == closed_times(terms, excused.stay.span())
+    prove counted.notice_took_effect == excused.notice_took_effect
+    prove counted.stay.clock_starts == excused.stay.clock_starts
+    prove every minute in counted.stay.arrived..counted.stay.departed {
+      every excuse: Excuse {
+        if excuse is not :not_excused and laytime.is_covered(counted.stay, minute, excuse) {
+          laytime.is_covered(excused.stay, minute, excuse)
+        }
+      }
+    } by {
+      minutes_are_excused_as_logged(entries, terms, minute, excuse)
+      minutes_are_excused_as_logged(entries, stricter, minute, excuse)
+    }
+
+    laytime.fewer_excuses_count_no_less(excused.stay, counted.stay, counted.stay.departed)
+  }
+}
+
+// Giving office hours never starts the clock earlier.
+pub proof fn office_hours_never_start_the_clock_earlier(
+  entries: [Entry],
+  terms: Terms,
+  office: OfficeHours,
+) {
+  require not terms.office_hours.are_given()
+  claim if establish(entries, terms) returns always_open
+      and establish(entries, Terms { ..terms, office_hours: office }) returns limited {
+    always_open.stay.clock_starts <= limited.stay.clock_starts
+  }
+}
+
 proof fn under_way_in_a_pair(entries: [Entry], start: Event, end: Event, minute: Int) {
   spec starts = with_event(in_time_order(entries), start)
   spec ends = with_event(in_time_order(entries), end)

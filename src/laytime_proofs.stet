@@ -48,6 +48,23 @@ pub proof fn overlap_is_deducted_once(stay: Stay, longer: Stay, extra: Stoppage)
   counts_the_same(stay, longer, extra, stay.departed)
 }
 
+// Taking excuses away from some of a stay's minutes never makes less time count.
+pub proof fn fewer_excuses_count_no_less(stay: Stay, stricter: Stay, until: Int) {
+  require stricter == Stay { ..stay, stoppages: stricter.stoppages }
+  require every minute in stay.arrived..until {
+    every excuse: Excuse {
+      if excuse is not :not_excused and is_covered(stricter, minute, excuse) {
+        is_covered(stay, minute, excuse)
+      }
+    }
+  }
+
+  claim counted_before(stay, until) <= counted_before(stricter, until)
+  decreases until - stay.arrived
+
+  if until > stay.arrived { fewer_excuses_count_no_less(stay, stricter, until - 1) }
+}
+
 pub spec fn has_one_more(stay: Stay, longer: Stay, extra: Stoppage) -> Bool {
   longer == Stay { ..stay, stoppages: longer.stoppages }
     and longer.stoppages == stay.stoppages + [extra]

@@ -291,6 +291,24 @@ test "losing or repeating a row of overtime, or of the work around it, never giv
   }
 }
 
+fn amount_owed(text: Str) -> Int {
+  line = text.cut_text("AMOUNT OWED: ").1 else panic("the amount is missing")
+  line.cut(' ').0.replace(",", "").replace(".", "").to_int() else panic("that's not an amount")
+}
+
+test "logging overtime never lowers the bill, and changes nothing if it's excused" (
+  harbor: Harbor,
+  seed: u64,
+) {
+  voyage = Voyage.new(harbor, seed).with_working_hours(seed)
+  (rows, charter) = (voyage.log_rows(), voyage.terms_text())
+  worked = build_statement(shuffled_log(rows, seed), charter)
+  idle =
+    build_statement(shuffled_log(rows.filter(row => not row.contains("overtime")), seed), charter)
+  expect amount_owed(worked) >= amount_owed(idle)
+  if not charter.contains("overtime = counts") { expect worked == idle }
+}
+
 test "a range of times isn't billed as a time in another zone" {
   log = day_in_port.replace("00:00,arrived", "00:00-02:00,arrived")
   expect build_statement(log, least_terms) fails :bad_log(_)

@@ -16,6 +16,8 @@ pub data Span { from: Minute, to: Minute }
 
 // A span of no length overlaps nothing, but a stay of no length can be inside a span.
 pub fn Span.overlaps(self, stay: Span) -> Bool {
+  claim if stay.from < stay.to { result == (max(@from, stay.from) < min(@to, stay.to)) }
+
   @from < @to and @from < stay.to and stay.from < @to
 }
 
