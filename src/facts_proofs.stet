@@ -88,13 +88,8 @@ pub proof fn overtime_never_lowers_the_bill(entries: [Entry], terms: Terms) {
   }
 
   if establish(entries, terms) returns excused and establish(entries, stricter) returns counted {
-    prove closed_times(terms, excused.stay.span()) returns _
-    prove closed_times(stricter, counted.stay.span()) returns _
     prove counted.stay.span() == excused.stay.span()
-    prove counted.stay.clock_stops == excused.stay.clock_stops
-    prove closed_times(stricter, counted.stay.span()) == closed_times(terms, excused.stay.span())
     prove counted.notice_took_effect == excused.notice_took_effect
-    prove counted.stay.clock_starts == excused.stay.clock_starts
     prove every minute in counted.stay.arrived..counted.stay.departed {
       every excuse: Excuse {
         if excuse is not :not_excused and laytime.is_covered(counted.stay, minute, excuse) {
@@ -134,6 +129,8 @@ proof fn under_way_in_a_pair(entries: [Entry], start: Event, end: Event, minute:
 
   counts_a_prefix(entries, start, minute)
   counts_a_prefix(entries, end, minute)
+
+  // The pair that's under way is the first one that hasn't ended.
   (begun, ended) = (count_until(entries, start, minute), count_until(entries, end, minute))
   prove if begun > ended { starts[ended].time <= minute < ends[ended].time }
 }

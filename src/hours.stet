@@ -73,7 +73,6 @@ pub fn Hours.during(self, stay: Span, port_zone: Zone) -> List<Span> {
 
   var spans = List<Span>()
   for count in first..last + 1 {
-    invariant every span in spans { @includes(span, port_zone) and span.overlaps(stay) }
     invariant every done in first..count {
       every span: Span {
         if @is_nth(done, span, port_zone) and span.overlaps(stay) { spans.has(span) }

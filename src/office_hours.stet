@@ -91,13 +91,6 @@ pub fn first_open_minute(time: Span, openings: [Span], closed: [Stoppage]) -> Mi
   var minute = time.from, passed = 0
   in_order = openings.sorted_by(opening => opening.from)
   for at, opening in in_order {
-    invariant time.from <= minute and 0 <= passed <= closures.size
-    invariant every i in 0..passed { closures[i].to <= minute }
-    invariant every i in 0..at { min(in_order[i].to, time.to) <= minute }
-    invariant every earlier in time.from..min(minute, time.to) {
-      not is_in_any(in_order, earlier) or is_closed(closures, earlier)
-    }
-
     minute = max(minute, opening.from)
     while passed < closures.size and closures[passed].from <= minute {
       invariant time.from <= minute and opening.from <= minute and 0 <= passed <= closures.size

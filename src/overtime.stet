@@ -37,7 +37,6 @@ pub fn cut(closed: [Stoppage], spells: [Span], stay: Span) -> List<Stoppage> {
   }
 
   worked = spells.filter(spell => spell.from < spell.to)
-  prove are_in_turn(worked)
   prove every minute: Int { is_in_any(worked, minute) == is_in_any(spells, minute) }
   var pieces = List<Stoppage>()
   for at, whole in closed {
@@ -46,10 +45,6 @@ pub fn cut(closed: [Stoppage], spells: [Span], stay: Span) -> List<Stoppage> {
         covers(pieces, minute, excuse)
           == (covers(closed[..at], minute, :in_laytime) and excuse == excuse_at(worked, minute))
       }
-    }
-
-    invariant every piece in pieces {
-      any done in closed { is_part_of(piece, done) }
     }
 
     pieces.append(pieces_of(whole, worked))
@@ -80,7 +75,6 @@ fn pieces_of(whole: Stoppage, worked: [Span]) -> List<Stoppage> {
       whole.from < worked[i].to and done <= max(worked[i].from, whole.from)
     }
 
-    invariant every piece in pieces { is_part_of(piece, whole) }
     invariant every minute: Int {
       every excuse: Excuse {
         covers(pieces, minute, excuse)

@@ -84,14 +84,6 @@ pub fn TimeOff.during(self, stay: Span, port_zone: Zone) -> List<Stoppage> {
 
     spans = off.during(stay, port_zone)
     found = spans.map(span => Stoppage { from: span.from, to: span.to, cause, excuse: :in_laytime })
-    prove @by_cause.get(cause) == off
-    prove every stoppage: Stoppage {
-      found.has(stoppage)
-        == (stoppage.cause == cause
-          and stoppage.excuse is :in_laytime
-          and spans.has(stoppage.span()))
-    }
-
     stoppages.append(found)
   }
 
