@@ -34,6 +34,25 @@ awk 'BEGIN {
 grep -qx 'Whole stay  *52608:00' out
 grep -qx 'AMOUNT OWED: 2,110,720.00 EUR' out
 
+# The same stay with overtime for one minute of each of those hours. It cuts every night, and
+# cuts one long time off into over 70,000 pieces. Notice on the first day waits until Monday.
+sed 's/at arrived/at notice given/' terms.txt - > working_hours.txt <<'END'
+time off = daily 18:00 to 06:00
+time off = 2000-02-01 00:00 to 2005-01-01 00:00
+overtime = counts
+office hours = Monday to Friday 08:00 to 17:00
+END
+awk '{ print }
+  /began,rain/ {
+    hour = substr($1, 1, 10) " " substr($2, 1, 2)
+    print hour ":58,overtime began,"
+    print hour ":59,overtime ended,"
+  }
+  /arrived/ { print $1 " 00:00,notice given,"; print $1 " 00:00,work started," }' log.csv > worked.csv
+"$PROGRAM" worked.csv working_hours.txt > out
+grep -qx 'Mon 2000-01-03 08:00  notice took effect' out
+grep -qx 'AMOUNT OWED: 341,966.00 EUR' out
+
 # A mistyped year makes a stay of 7,000 years, with a holiday in every week.
 echo 'holiday = every Sunday' >> terms.txt
 printf 'time,event\n2026-01-01 00:00,arrived\n9026-01-01 00:00,work finished\n9026-01-01 00:00,departed\n' > log.csv
