@@ -21,12 +21,14 @@ and optionally `cause` and `note`. Rows may be in any order.
   - `arrived`, `notice given` (of readiness), `berthed`, `work started`, `work finished` and
     `departed`, each at most once. The first and last are required, as are any that the terms use.
   - `stoppage began` and `stoppage ended`, each with a **cause** that the terms list.
+  - `overtime began` and `overtime ended`, with no cause. They take turns, from `work started` to
+    `work finished`, which must then both be logged. The terms must then have an `overtime` line.
   - `remark`, which changes nothing.
 - **note** is for your own use, and isn't printed.
 
 ## The terms
 Lines of `name = value`, such as [example/terms.txt](example/terms.txt). A line that starts with `#`
-is a comment. The first five are required, and the last four may be repeated.
+is a comment. The first five are required, and the last six may be repeated.
 
 | Name | Value |
 |-|-|
@@ -37,10 +39,27 @@ is a comment. The first five are required, and the last four may be repeated.
 | `clock starts` | `at berthed`, `6h after notice given`, or several joined by `or`, of which the first to come applies |
 | `clock stops` | `at work finished`, which is the default, or `at departed` |
 | `customer`, `port` | names for the heading |
+| `overtime` | `counts` or `excused`, for work that's done in a holiday or time off |
 | `holiday` | `2026-12-25 Christmas Day` or `every Sunday`, from midnight to midnight. Give each day a line of its own |
+| `time off` | `daily 18:00 to 06:00`, `Saturday 12:00 to Monday 08:00` or `2026-12-24 12:00 to 2026-12-27 06:00`. It's excused as a holiday is |
+| `office hours` | when notice is accepted, such as `Monday to Friday 08:00 to 17:00` or `Saturday 08:00 to 12:00`. The days may wrap, as in `Sunday to Thursday` |
 | `excused in laytime` | causes that stop the clock only while laytime remains, such as `rain, fog`. Weather goes here |
 | `excused throughout` | causes that stop it on demurrage too, such as `barge breakdown` |
 | `not excused` | causes that never stop it |
+
+Weather is recognized only from a list of English words. `excused throughout` refuses those, but it
+accepts other names for weather, such as `regen` or `heat`, which then stop the clock on demurrage.
+
+- **Times** in time off and office hours are HH:MM on the port's clocks, and `24:00` ends its day. If
+  the clocks repeat a time, it's the first, and if they skip it, it's the change itself. Daily and
+  weekly time off ends when its end time next comes.
+- **With `overtime = counts`,** holidays and time off are listed in pieces, and the worked ones aren't
+  excused. A logged stoppage still applies during them. With `excused`, overtime changes nothing.
+- **With office hours,** notice takes effect at the first minute that's in them and in no holiday or
+  time off, worked or not. The closing minute is outside them. `clock starts` measures from that
+  minute, and if none comes before departure, notice doesn't start the clock.
+
+[test/cases](test/cases) has a log, terms and a statement for each of these.
 
 Time is counted in whole minutes. Demurrage is charged by the minute, and rounded once, on the total,
 to two decimals with a half going up. The zones' rules are built in, so rebuild with a newer
@@ -52,16 +71,25 @@ the totals and the printed amount. They cover every run that doesn't crash or ru
 
 **Proved of the log and the terms:**
 - A log's events are refused just when one that's needed is missing, one of the six that come once
-  is repeated or out of order, a cause's starts and ends don't take turns, or the terms don't list a
-  cause.
+  is repeated or out of order, the starts and ends of a cause or of overtime don't take turns, the
+  terms don't list a cause, or there's overtime outside the work or with no `overtime` term.
 - The stay runs from the logged arrival to the logged departure, with the terms' allowance. The
   clock stops at the terms' event, and starts at the first of their starts, unless it has stopped by
-  then.
+  then. A start by notice is measured from when notice took effect, if it did.
+- Without office hours, notice takes effect when it's given. With them, it does at the first minute
+  from then, and before departure, that's in those hours and in no holiday or time off, worked or
+  not. Adding office hours to terms that have none never starts the clock earlier.
 - The stay has each of the log's stoppages, under the excuse that the terms give its cause, and has
-  nothing else but holidays. Whatever the order of the rows, a minute gets an excuse only from a
-  holiday or a cause that has by then begun more often than it has ended, and always does from those.
+  nothing else but holidays and time off, or pieces of them. Whatever the order of the rows, a minute
+  of the stay gets an excuse only from a holiday, time off or a cause that has by then begun more often
+  than it has ended, and always does from those, apart from overtime that counts.
+- Overtime that counts takes away only a holiday's or time off's excuse, in just the minutes worked.
+  The same log never has less demurrage under `counts` than under `excused`. Where the pieces are cut
+  beyond that, and what they're called, is only tested.
 - The stay's holidays are whole days that the terms name, none is left out, and they're excused only
   in laytime. Finding the port's date, and the instant at which its day starts, is only tested.
+- Its time off is every occurrence that overlaps it, and no other, and is excused only in laytime.
+  For time off and office hours, finding the instant at which the clocks show a time is only tested.
 - Accepted terms start the clock by at least one event that comes before the one that stops it.
 - No cause that's recognized as weather is excused throughout. Recognizing one is only tested.
 
@@ -88,11 +116,12 @@ the totals and the printed amount. They cover every run that doesn't crash or ru
 
 **Only tested:** reading the two files and refusing a bad row or term, time zones, the wording of
 problems, and all the rest of the printed text, including the periods' lines, their reasons, the
-totals and the sum under the amount. So is the rule that the stay lists each stoppage and holiday
-only once.
+totals and the sum under the amount. So is the rule that the stay lists each stoppage, holiday and
+occurrence of time off only once.
 - One test makes up stays and compares each whole statement with that of a separate model
   (src/model.tests). They have times a minute apart, clock changes in several zones, repeated
-  stoppages, both kinds of holiday and both kinds of rate.
-- Another drops or repeats each row of those logs, and expects a refusal unless nothing needs the
-  row.
-- A script runs the built program on nearly 100,000 stoppages.
+  stoppages, both kinds of holiday and both kinds of rate. A second adds time off, overtime and
+  office hours, with many of their times in the hour that the clocks skip or repeat.
+- Others drop or repeat rows of those logs, and expect a refusal unless nothing needs the
+  row. One more drops all the overtime, and expects a bill that's no higher.
+- A script runs the built program on nearly 100,000 stoppages and 50,000 spells of overtime.
