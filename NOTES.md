@@ -1,9 +1,10 @@
 # Notes
 
 ## Open questions about the spec
-- **Should `excused throughout` refuse a cause named "time off" or "night"?** Here it doesn't, since
-  such terms were accepted before there was a `time off` term, and must keep their statements. It's
-  then a logged stoppage like any other, so it stops the clock on demurrage and through overtime.
+- **May a period's charge be a cent away from what a calculator gives?** The ticket for `--charges`
+  doesn't say how to round. Three periods of 0.694 each round to 0.69, but 2.08 is owed, so rounding
+  each alone would break rule 1 or 5. Here the column always adds up to the amount owed, and shows
+  0.70, 0.69 and 0.69. The statement doesn't remark on that, since the rest of it mustn't change.
 
 ## Rules that must always hold
 1. Every minute of the stay is in exactly one period, and the periods add up to the totals.
@@ -16,6 +17,8 @@
    lowers the bill, or overrides a logged stoppage.
 8. Time off is deducted once, whatever it overlaps, and counts in full on demurrage.
 9. Office hours never start the clock earlier.
+10. Only a period on demurrage carries a charge.
+11. `--charges` adds its column, and changes nothing else in a statement or a refusal.
 
 ## Other rules that a user would notice
 - A log is one barge's one stay, and any loading and unloading in that stay share one allowance.
@@ -36,6 +39,8 @@
 - A cause that the terms don't list is an error, so that a misspelling can't change the bill.
 - `excused throughout` refuses a cause that has a common English word for weather or a holiday in it,
   such as rained, windy or Sunday. It can't recognize any other name for weather.
+- `excused throughout` accepts a cause named "time off" or "night", since some charters excuse those
+  hours on demurrage. It's a logged stoppage like any other, so it applies through overtime too.
 - A holiday is one whole day. Part of a day, or several days, is given as time off.
 - Time off is daily, weekly or dated, and is excused as a holiday is. Each occurrence that overlaps
   the stay is listed whole. A value that's given twice counts once, but two values for the same hours,
@@ -71,6 +76,9 @@
   A currency is three capitals, and always has two decimals.
 - A comment can't follow a term, since "crane #2" is a fair name.
 - Lines end with LF or CR LF. Any other kind of line break inside a line of the terms is refused.
+- A period's charge is its exact cost to the nearest cent, with a half going up, whenever those add up
+  to the amount owed. Otherwise as few as possible are rounded the other way: those nearest to half
+  a cent. Of periods with the same fraction of a cent, the earlier ones are rounded up.
 - Unused laytime is shown, but earns the customer nothing.
 - Problems are reported in rounds: the terms' lines, how the terms fit together, the log's rows, and
   then how its events fit together. A line that isn't valid CSV hides the problems below it.
