@@ -44,3 +44,44 @@ pub fn Rate.charge_for(self, time: Minutes) -> Money? {
   cents = try @amount.units.mul_div(time, @per.minutes, :half_up)
   Cents.units(cents)
 }
+
+// Says what each of these times costs, so that the charges add up to what's owed for all of them.
+// Each is rounded down, and the cents that are left over go to those that lost the most by it.
+pub fn Rate.itemize(self, times: [Minutes], owed: Money) -> List<Money> {
+  proved require @comes_to(times.sum(), owed)
+
+  // A fraction is in sixtieths of a cent for an hourly rate, and in 1,440ths for a daily one.
+  var charges = List<Money>(), fractions = List<Int>(), spare_cents = owed.units
+  for time in times {
+    exact = i128(@amount.units) * time
+    cents = Int(exact / @per.minutes)
+    charges.push(Cents.units(cents))
+    fractions.push(Int(exact % @per.minutes))
+    spare_cents -= cents
+  }
+
+  cutoff = find_cutoff(fractions, spare_cents, @per.minutes)
+  var cents_for_ties = spare_cents - fractions.count(fraction => fraction > cutoff)
+  for index, fraction in fractions {
+    wins_tie = fraction == cutoff and cents_for_ties > 0
+    if wins_tie { cents_for_ties -= 1 }
+    if fraction > cutoff or wins_tie { charges[index] += Cents.units(1) }
+  }
+
+  charges
+}
+
+// Returns a fraction such that there are cents for all that are above it, and none for any below.
+fn find_cutoff(fractions: [Int], spare_cents: Int, whole: Int) -> Int {
+  var low = 1, high = whole
+  while high - low > 1 {
+    middle = (low + high) / 2
+    if fractions.count(fraction => fraction >= middle) >= spare_cents {
+      low = middle
+    } else {
+      high = middle
+    }
+  }
+
+  low
+}

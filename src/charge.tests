@@ -32,3 +32,37 @@ test "a rate with an odd currency, or any other words, is refused" {
   expect owed("5 {each("EU", "EURO", "EUr", "E1R")} per day", 1) == "bad rate"
   expect owed(each("5 EUR half day", "5 EUR per day plus tax"), 1) == "bad rate"
 }
+
+fn itemized(rate: Str, times: [Minutes]) -> Text {
+  parsed = Rate.parse(rate) else panic("that's a rate")
+  total = parsed.charge_for(times.sum()) else panic("the amount isn't too large")
+  parsed.itemize(times, total).map(amount => "{amount}").join(" ")
+}
+
+test "each time is charged to the nearest cent, if those add up to what's owed" {
+  expect itemized("2400 EUR per day", []) == ""
+  expect itemized("2400 EUR per day", [90, 0, 1440]) == "150.00 0.00 2400.00"
+  expect itemized("0 EUR per hour", [90, 1]) == "0.00 0.00"
+  expect itemized("0.01 EUR per hour", [24, 24, 36, 36]) == "0.00 0.00 0.01 0.01"
+  expect itemized("0.01 EUR per hour", [29, 30]) == "0.00 0.01"
+}
+
+test "otherwise those nearest to half a cent are rounded the other way" {
+  expect itemized("0.01 EUR per hour", [10, 85, 20]) == "0.00 0.02 0.00"
+  expect itemized("0.01 EUR per hour", [50, 95, 40]) == "0.01 0.01 0.01"
+}
+
+test "of equal fractions, the earlier ones are rounded up" {
+  expect itemized("1000 EUR per day", [1, 1, 1]) == "0.70 0.69 0.69"
+  expect itemized("0.01 EUR per hour", [30, 30, 30, 30]) == "0.01 0.01 0.00 0.00"
+}
+
+test "a charge that's a whole number of cents is never moved" {
+  expect itemized("0.01 EUR per hour", [0, 60, 20, 20, 120]) == "0.00 0.01 0.01 0.00 0.02"
+}
+
+test "the largest amount can be itemized" {
+  expect itemized("92233720368547758.07 EUR per hour", [60]) == "92233720368547758.07"
+  expect itemized("92233720368547758.07 EUR per hour", [30, 30])
+    == "46116860184273879.04 46116860184273879.03"
+}
