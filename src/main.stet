@@ -1,4 +1,4 @@
-// demurrage LOG TERMS
+// demurrage [--charges] LOG TERMS
 //
 // Prints the statement for one barge's stay, or else what's wrong with the two files.
 import cli
@@ -16,13 +16,14 @@ import ./terms
 data Options {
   log: cli.File,    // the port's event log, as CSV
   terms: cli.File,  // the charter's terms
+  charges: Bool,    // show what each period on demurrage costs
 }
 
 Options is cli.Cli { log as "LOG", terms as "TERMS" }
 
 type Refusal = bad_log(Rejected) | bad_terms(Rejected)
 
-fn build_statement(log_text: Str, terms_text: Str) -> Text {
+fn build_statement(log_text: Str, terms_text: Str, shows_charges: Bool = false) -> Text {
   // Whatever the two files are read as, the bill is for the minutes counted beyond the allowance.
   claim if succeeds {
     terms.parse(terms_text) returns charter
@@ -54,7 +55,7 @@ fn build_statement(log_text: Str, terms_text: Str) -> Text {
     fail Refusal.bad_terms(Rejected { problems: [problem] })
   }
 
-  statement.render(charter, established, sheet, owed)
+  statement.render(charter, established, sheet, owed, shows_charges)
 }
 
 fn print_problems(file: cli.File, rejected: Rejected) {
@@ -68,12 +69,12 @@ fn print_problems(file: cli.File, rejected: Rejected) {
 fn main() -> u8 {
   // It prints a statement only if one was made, and then exits with 0 only if it's all printed.
   claim before io.with_stdout(_) { build_statement returned _ }
-  claim every build_statement(_, _) returned made { result != 0 or io.printed() == made }
+  claim every build_statement(_, _, _) returned made { result != 0 or io.printed() == made }
   claim if build_statement failed _ { result == 1 and io.printed() == "" }
 
   // A good command line exits with 0 only with a statement, made from all of the two named files.
   claim result != 0 or not (cli.read<Options>(_) returned _) or build_statement returned _
-  claim before build_statement(log, charter) {
+  claim before build_statement(log, charter, _) {
     any cli.read<Options>(_) returned given {
       (any io.read_text(path, _) returned contents { path == given.log.path() and contents == log })
         and any io.read_text(path, _) returned contents {
@@ -90,7 +91,7 @@ fn main() -> u8 {
     return io.report(2, "demurrage: {e}")
   }
 
-  text = build_statement(log_text, terms_text) catch refusal {
+  text = build_statement(log_text, terms_text, options.charges) catch refusal {
     match refusal {
       :bad_log(rejected) => print_problems(options.log, rejected)
       :bad_terms(rejected) => print_problems(options.terms, rejected)

@@ -1,7 +1,7 @@
 // Lays out the statement as plain text.
 import unicode
 import zone { Zone }
-import ./charge { Money }
+import ./charge { Money, Rate }
 import ./event_log { Milestone }
 import ./facts { Facts }
 import ./laytime { Excuse, Period, Stay, TimeSheet }
@@ -13,7 +13,13 @@ pub spec fn bills(text: [u8], owed: Money, currency: Str) -> Bool {
   text.contains("AMOUNT OWED: {owed.text().with_commas()} {currency}\n")
 }
 
-pub fn render(terms: Terms, facts: Facts, sheet: TimeSheet, owed: Money) -> Text {
+pub fn render(
+  terms: Terms,
+  facts: Facts,
+  sheet: TimeSheet,
+  owed: Money,
+  shows_charges: Bool,
+) -> Text {
   // A statement can't be made from another stay's periods, or bill anything but their demurrage.
   proved require sheet == laytime.divide(facts.stay)
   proved require terms.rate.comes_to(sheet.totals.demurrage, owed)
@@ -24,7 +30,7 @@ pub fn render(terms: Terms, facts: Facts, sheet: TimeSheet, owed: Money) -> Text
     "DEMURRAGE STATEMENT\n{terms_table(terms)}",
     "EVENTS\n{events_table(facts, clock)}",
     "STOPPAGES AND HOLIDAYS\n{stoppages_table(facts.stay, clock)}",
-    "PERIODS\n{periods_table(sheet, terms, clock)}",
+    "PERIODS\n{periods_table(sheet, terms, clock, owed, shows_charges)}",
     "TOTALS\n{totals_table(facts.stay, sheet, clock)}",
     amount_lines(terms, sheet, owed),
   ]
@@ -116,7 +122,16 @@ table describe_excuse(excuse: Excuse) -> Str {
   :throughout  => "excused throughout"
 }
 
-fn periods_table(sheet: TimeSheet, terms: Terms, clock: PortClock) -> Text {
+fn periods_table(
+  sheet: TimeSheet,
+  terms: Terms,
+  clock: PortClock,
+  owed: Money,
+  shows_charges: Bool,
+) -> Text {
+  proved require laytime.adds_up(sheet.periods, sheet.totals)
+  proved require terms.rate.comes_to(sheet.totals.demurrage, owed)
+
   var rows: List<List<Text>> = [
     ["No.", "From", "To", "Status", "Laytime", "Demurrage", "Excused", "Reason"],
   ]
@@ -134,7 +149,36 @@ fn periods_table(sheet: TimeSheet, terms: Terms, clock: PortClock) -> Text {
 
   totals = [sheet.totals.laytime, sheet.totals.demurrage, sheet.totals.excused]
   rows.push(["", "", "", "Total"] + totals.map(format_length))
-  unicode.format_table(rows, [:right, :left, :left, :left, :right, :right, :right])
+  var alignments: List<unicode.Align> = [:right, :left, :left, :left, :right, :right, :right]
+  if shows_charges {
+    // It follows the lengths, and so comes before the reason.
+    for index, cell in charge_column(sheet, terms.rate, owed) {
+      rows[index].insert(alignments.size, cell)
+    }
+
+    alignments.push(:right)
+  }
+
+  unicode.format_table(rows, alignments)
+}
+
+// Returns the heading, a cell for each period, and the total.
+fn charge_column(sheet: TimeSheet, rate: Rate, owed: Money) -> List<Text> {
+  proved require laytime.adds_up(sheet.periods, sheet.totals)
+  proved require rate.comes_to(sheet.totals.demurrage, owed)
+
+  charges = rate.itemize(sheet.periods.map(time_on_demurrage), owed)
+  var cells: List<Text> = ["Charge ({rate.currency})"]
+  for index, period in sheet.periods {
+    cells.push(if period.status is :demurrage { charges[index].text().with_commas() } else { "" })
+  }
+
+  cells.push(owed.text().with_commas())
+  cells
+}
+
+fn time_on_demurrage(period: Period) -> Int {
+  if period.status is :demurrage { period.length() } else { 0 }
 }
 
 // Says why the period has its status, and then why any other stoppage in it made no difference.

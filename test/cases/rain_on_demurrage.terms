@@ -1,0 +1,8 @@
+barge = Heron
+time zone = Europe/Amsterdam
+laytime = 36h
+rate = 2400.00 EUR per day
+clock starts = at notice given
+holiday = every Sunday
+excused in laytime = rain
+excused throughout = barge breakdown
