@@ -247,6 +247,13 @@ test "the whole statement is the model's under a charter with working hours too"
   expect text == voyage.statement()
 }
 
+test "the whole statement is the model's with charges too" (harbor: Harbor, seed: u64) {
+  voyage = Voyage.new(harbor, seed).with_working_hours(seed)
+  log = shuffled_log(voyage.log_rows(), seed)
+  expect build_statement(log, voyage.terms_text(), shows_charges: true)
+    == voyage.statement(with_charges: true)
+}
+
 test "a stoppage that began before the clocks changed brings the offsets with it" {
   log = day_with_rain("29 01:00", "29 05:00").replace("00:00,arrived", "04:00,arrived")
   text = build_statement(log, least_terms.replace("UTC", "Europe/Amsterdam") + "not excused = rain")

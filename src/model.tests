@@ -410,7 +410,29 @@ fn Voyage.amount(self, minutes: Int) -> Text {
     + "{time} x {money(@cents)} USD / {divisor}, rounded to two decimals with a half going up\n"
 }
 
-pub fn Voyage.statement(self) -> Text {
+// Each line's cents. They start as the nearest, and are moved one at a time until they add up to
+// the amount owed. The line that's moved is the one that the rounding took furthest the other way.
+fn Voyage.charges(self, lines: [Line]) -> List<Int> {
+  per = if @is_hourly { 60 } else { 1440 }
+  exact =
+    lines.map(line => if line.column is :demurrage { (line.to - line.from) * @cents } else { 0 })
+  owed = (2 * exact.sum() + per) / (2 * per)
+  var charges = exact.map(cost => (2 * cost + per) / (2 * per))
+  while charges.sum() != owed {
+    ranked = List
+      .filled_by(lines.size, index => index)
+      .sorted_by(index => charges[index] * per - exact[index])
+    if charges.sum() < owed {
+      charges[ranked[0]] += 1
+    } else {
+      charges[ranked[lines.size - 1]] -= 1
+    }
+  }
+
+  charges
+}
+
+pub fn Voyage.statement(self, with_charges: Bool = false) -> Text {
   (arrived, departed, spans) = (@times[0], @times[5], @spans())
   printed = @times + spans.flat_map(span => [span.from, span.to])
   offsets = printed.any(time => @harbor.shift_at(time) != @harbor.shift_at(arrived))
@@ -443,18 +465,31 @@ pub fn Voyage.statement(self) -> Text {
   var line_rows: List<List<Text>> = [
     ["No.", "From", "To", "Status", "Laytime", "Demurrage", "Excused", "Reason"],
   ]
+  if with_charges { line_rows[0].insert(7, "Charge (USD)") }
+  lines = @lines(spans)
+  charges = @charges(lines)
   var sums = [0, 0, 0], since = ""
-  for index, line in @lines(spans) {
+  for index, line in lines {
     (from, to) = (@show(line.from, offsets), @show(line.to, offsets))
     status = if line.column is :excused { "excused" } else { "counted" }
     var row: List<Text> = ["{index + 1}", from, to, status, "", "", "", line.reason]
     row[4 + Int(line.column)] = length(line.to - line.from)
+    if with_charges {
+      row.insert(7, if line.column is :demurrage { money(charges[index]) } else { "" })
+    }
+
     line_rows.push(row)
     sums[Int(line.column)] += line.to - line.from
     if line.column is :demurrage and since.is_empty() { since = "from {from}" }
   }
 
   line_rows.push(["", "", "", "Total", length(sums[0]), length(sums[1]), length(sums[2])])
+  var alignments: List<unicode.Align> = [:right, :left, :left, :left, :right, :right, :right]
+  if with_charges {
+    line_rows[lines.size + 1].push(money(charges.sum()))
+    alignments.push(:right)
+  }
+
   total_rows: List<List<Text>> = [
     ["Whole stay", length(departed - arrived)],
     ["Time excused", length(sums[2])],
@@ -467,6 +502,6 @@ pub fn Voyage.statement(self) -> Text {
     + "EVENTS\n{unicode.format_table(event_rows, [])}\n"
     + "STOPPAGES AND HOLIDAYS\n{unicode.format_table(span_rows, [])}\n"
     + "PERIODS\n"
-    + unicode.format_table(line_rows, [:right, :left, :left, :left, :right, :right, :right])
+    + unicode.format_table(line_rows, alignments)
     + "\nTOTALS\n{unicode.format_table(total_rows, [:left, :right])}\n{@amount(sums[1])}"
 }
