@@ -167,6 +167,29 @@ fn charge_column(sheet: TimeSheet, rate: Rate, owed: Money) -> List<Text> {
   proved require laytime.adds_up(sheet.periods, sheet.totals)
   proved require rate.comes_to(sheet.totals.demurrage, owed)
 
+  // Only a period on demurrage carries a charge.
+  claim result.size == sheet.periods.size + 2
+  claim every i in 0..sheet.periods.size {
+    if sheet.periods[i].status is not :demurrage { result[i + 1] == "" }
+  }
+
+  // Each of those shows what its own time costs, and they add up to the total, which is what's
+  // owed.
+  claim result[sheet.periods.size + 1] == owed.text().with_commas()
+  claim any amounts: List<Money> {
+    amounts.size == sheet.periods.size
+      and amounts.sum(amount => amount.units) == owed.units
+      and every i in 0..amounts.size {
+        period = sheet.periods[i]
+        if period.status is :demurrage {
+          result[i + 1] == amounts[i].text().with_commas()
+            and rate.is_within_a_cent(period.to - period.from, amounts[i])
+        } else {
+          amounts[i].units == 0
+        }
+      }
+  }
+
   charges = rate.itemize(sheet.periods.map(time_on_demurrage), owed)
   var cells: List<Text> = ["Charge ({rate.currency})"]
   for index, period in sheet.periods {
