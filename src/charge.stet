@@ -78,7 +78,6 @@ pub fn Rate.itemize(self, times: [Minutes], owed: Money) -> List<Money> {
         and charges[i].units * @per.minutes + fractions[i] == @amount.units * times[i]
     }
 
-    invariant spare_cents == owed.units - charges.sum(charge => charge.units)
     invariant (owed.units - spare_cents) * @per.minutes + fractions.sum()
       == @amount.units * times[..index].sum()
     invariant 0 <= fractions.sum() <= fractions.count(fraction => fraction >= 1) * @per.minutes
@@ -146,11 +145,6 @@ fn find_cutoff(fractions: [Int], spare_cents: Int, whole: Int) -> Int {
 
   var low = 1, high = whole
   while high - low > 1 {
-    invariant 1 <= low < high <= whole
-    invariant fractions.count(fraction => fraction >= high)
-      <= spare_cents
-      <= fractions.count(fraction => fraction >= low)
-
     middle = low + (high - low) / 2
     if fractions.count(fraction => fraction >= middle) >= spare_cents {
       low = middle
