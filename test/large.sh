@@ -34,6 +34,22 @@ awk 'BEGIN {
 grep -qx 'Whole stay  *52608:00' out
 grep -qx 'AMOUNT OWED: 2,110,720.00 EUR' out
 
+# At this rate, most periods cost a fraction of a cent too, and their nearest cents would be far from
+# the amount owed. Each charge must be within a cent of its minutes' cost, and they must add up.
+sed 's/60 EUR per hour/1000 EUR per day/' terms.txt > daily_rate.txt
+"$PROGRAM" --charges log.csv daily_rate.txt > out
+grep -qx 'AMOUNT OWED: 1,465,777.78 EUR' out
+grep -qx ' *Total .*  1,465,777.78' out
+awk '/  on demurrage/ {
+    split($9, time, ":")
+    cents = $10
+    gsub(/[,.]/, "", cents)
+    error = cents * 1440 - (time[1] * 60 + time[2]) * 100000
+    if (error <= -1440 || error >= 1440) wrong++
+    total += cents
+  }
+  END { exit wrong || total != 146577778 }' out
+
 # The same stay with overtime for one minute of each of those hours. It cuts every night, and
 # cuts one long time off into over 70,000 pieces. Notice on the first day waits until Monday.
 sed 's/at arrived/at notice given/' terms.txt - > working_hours.txt <<'END'
