@@ -190,6 +190,23 @@ fn charge_column(sheet: TimeSheet, rate: Rate, owed: Money) -> List<Text> {
       }
   }
 
+  // They're what a calculator gives, if those add up.
+  claim if sheet.periods.sum(period => if period.status is :demurrage {
+    rate.nearest_cents(period.to - period.from)
+  } else {
+    0
+  }) == owed.units {
+    every i in 0..sheet.periods.size {
+      period = sheet.periods[i]
+      if period.status is :demurrage {
+        any amount: Money {
+          rate.comes_to(period.to - period.from, amount)
+            and result[i + 1] == amount.text().with_commas()
+        }
+      }
+    }
+  }
+
   charges = rate.itemize(sheet.periods.map(time_on_demurrage), owed)
   var cells: List<Text> = ["Charge ({rate.currency})"]
   for index, period in sheet.periods {
