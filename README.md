@@ -10,6 +10,18 @@ That prints [example/statement.txt](example/statement.txt). If an event or a ter
 contradictory, it prints the problems with their files and lines instead, and exits with 1. It exits
 with 2 for a wrong command line or a file that it can't read. Both files are UTF-8.
 
+## What each period costs
+    out/demurrage --charges example/log.csv example/terms.txt
+
+`--charges` may come before or after the files. It adds a column such as `Charge (EUR)` to the periods,
+and changes nothing else. A period on demurrage shows what its time costs at the charter's rate, and
+every other period leaves it blank. The column adds up to its total, which is the amount owed.
+
+Each charge is to the nearest cent, unless those wouldn't add up to the amount owed, which is rounded
+only once. Then the charges nearest to half a cent are rounded the other way, as few as it takes. So a
+charge can be one cent from a calculator's: at 1,000.00 a day, three periods of a minute each show
+0.70, 0.69 and 0.69, for a total of 2.08.
+
 ## The log
 A CSV file for one stay, such as [example/log.csv](example/log.csv). Its columns are `time`, `event`
 and optionally `cause` and `note`. Rows may be in any order.
@@ -67,7 +79,8 @@ toolchain if the port's country changes its clock rules.
 
 ## What's proved, and what's tested
 The proofs begin once the two files have been read into events and terms, and end at the periods,
-the totals and the printed amount. They cover every run that doesn't crash or run out of memory.
+the totals, the charges and the printed amount. They cover every run that doesn't crash or run out
+of memory.
 
 **Proved of the log and the terms:**
 - A log's events are refused just when one that's needed is missing, one of the six that come once
@@ -114,6 +127,14 @@ the totals and the printed amount. They cover every run that doesn't crash or ru
 - Given two files, it exits with 0 only with a statement, which is made from the text of those files.
 - Terms and a log that are accepted always get a statement, unless the amount is too large to hold.
 
+**Proved of the column of charges:**
+- Only a period on demurrage has a charge, and it's less than a cent from the exact cost of its time.
+- The charges add up to the column's total, which is the amount owed.
+- Each is the nearest cent, with a half going up, whenever those add up to the amount owed. Which ones
+  are rounded the other way when they don't is only tested.
+- Putting the column into the table is only tested. So is the rule that `--charges` changes nothing
+  else, and that there's no such column without it.
+
 **Only tested:** reading the two files and refusing a bad row or term, time zones, the wording of
 problems, and all the rest of the printed text, including the periods' lines, their reasons, the
 totals and the sum under the amount. So is the rule that the stay lists each stoppage, holiday and
@@ -121,7 +142,9 @@ occurrence of time off only once.
 - One test makes up stays and compares each whole statement with that of a separate model
   (src/model.tests). They have times a minute apart, clock changes in several zones, repeated
   stoppages, both kinds of holiday and both kinds of rate. A second adds time off, overtime and
-  office hours, with many of their times in the hour that the clocks skip or repeat.
+  office hours, with many of their times in the hour that the clocks skip or repeat. A third adds
+  `--charges`.
 - Others drop or repeat rows of those logs, and expect a refusal unless nothing needs the
   row. One more drops all the overtime, and expects a bill that's no higher.
-- A script runs the built program on nearly 100,000 stoppages and 50,000 spells of overtime.
+- A script runs the built program on nearly 100,000 stoppages and 50,000 spells of overtime, and
+  checks over 90,000 charges.
