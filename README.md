@@ -80,65 +80,78 @@ toolchain if the port's country changes its clock rules.
 ## What's proved, and what's tested
 The proofs begin once the two files have been read into events and terms, and end at the periods,
 the totals, the charges and the printed amount. They cover every run that doesn't crash or run out
-of memory.
+of memory. They take the port's clocks on trust: turning a date or a time there into an instant, and
+back, is only tested.
 
-**Proved of the log and the terms:**
-- A log's events are refused just when one that's needed is missing, one of the six that come once
-  is repeated or out of order, the starts and ends of a cause or of overtime don't take turns, the
-  terms don't list a cause, or there's overtime outside the work or with no `overtime` term.
-- The stay runs from the logged arrival to the logged departure, with the terms' allowance. The
-  clock stops at the terms' event, and starts at the first of their starts, unless it has stopped by
-  then. A start by notice is measured from when notice took effect, if it did.
-- Without office hours, notice takes effect when it's given. With them, it does at the first minute
-  from then, and before departure, that's in those hours and in no holiday or time off, worked or
-  not. Adding office hours to terms that have none never starts the clock earlier.
-- The stay has each of the log's stoppages, under the excuse that the terms give its cause, and has
-  nothing else but holidays and time off, or pieces of them. Whatever the order of the rows, a minute
-  of the stay gets an excuse only from a holiday, time off or a cause that has by then begun more often
-  than it has ended, and always does from those, apart from overtime that counts.
+**Proved of the log:**
+- Once its rows are read, a log is refused for these reasons, and no others:
+  - An event that's needed is missing.
+  - One of the six events that come once is repeated or out of order.
+  - The starts and ends of a cause, or of overtime, don't take turns.
+  - The terms don't list a cause.
+  - There's overtime outside the work, or with no `overtime` term.
+- The stay runs from the logged arrival to the logged departure, and has the terms' laytime.
+
+**Proved of the clock:**
+- It stops at the event that the terms name. It starts at the earliest of the starts that they give,
+  and a start by notice is measured from when notice took effect.
+- Accepted terms start it by at least one event that comes before the one that stops it. It may still
+  never run, if a delay outlasts the work or notice takes effect too late. Then nothing is owed.
+- Without office hours, notice takes effect when it's given. With them, it waits for the first minute
+  before departure that's in those hours and in no holiday or time off, worked or not.
+- Adding office hours to terms that have none never starts the clock earlier.
+
+**Proved of what's excused:**
+- Every logged stoppage applies from its start to its end, whatever the order of the rows, and is
+  excused as the terms say. Nothing else stops the clock but holidays and time off.
+- Holidays and time off are excused only while laytime remains.
+- Each holiday is a whole day that the terms name. None is left out, from the date of arrival to the
+  date of departure.
+- Every occurrence of time off that overlaps the stay applies, and no other.
 - Overtime that counts takes away only a holiday's or time off's excuse, in just the minutes worked.
-  The same log never has less demurrage under `counts` than under `excused`. Where the pieces are cut
-  beyond that, and what they're called, is only tested.
-- The stay's holidays are whole days that the terms name, none is left out, and they're excused only
-  in laytime. Finding the port's date, and the instant at which its day starts, is only tested.
-- Its time off is every occurrence that overlaps it, and no other, and is excused only in laytime.
-  For time off and office hours, finding the instant at which the clocks show a time is only tested.
-- Accepted terms start the clock by at least one event that comes before the one that stops it.
+  The same log never has less demurrage under `counts` than under `excused`.
 - No cause that's recognized as weather is excused throughout. Recognizing one is only tested.
 
 **Proved of the periods:**
 - They run from arrival to departure with no gap or overlap, and add up to the totals.
-- Each has the status, and the laytime left, that it would get by going through the stay a minute at
+- Each is laytime, demurrage or excused just as it would be if you went through the stay a minute at
   a time.
-- While the clock runs, each lists all the stoppages in force and no others, and they lasted for all
-  of it. It's excused just when one of those stops the clock. Putting that into words is only
-  tested.
-- There's no demurrage until all the laytime is used. No minute is counted outside the clock's
-  hours, or during a stoppage that's excused throughout.
+- Between the clock's start and its stop, a period's reasons are just the stoppages, holidays and time
+  off that are in force, and each lasts for all of it. It's excused just when one of them stops the
+  clock.
+- There's no demurrage until all the laytime is used. No minute is counted before the clock starts,
+  after it stops, or during a stoppage that's excused throughout.
 - Once laytime is used, a stoppage that's excused only in laytime no longer stops the clock.
 - One more stoppage never adds demurrage. It changes no total if its minutes are already covered by
   stoppages that are excused in the same way, or throughout.
 
-**Proved of the amount:**
+**Proved of the amount and the command:**
 - The statement has an `AMOUNT OWED` line with the charge for the minutes counted beyond the
   allowance, at the terms' rate, to the nearest cent with a half going up.
-- If either file is refused, the command prints no statement and exits with 1. If a statement is
-  made, it exits with 0 only after printing all of it.
-- Given two files, it exits with 0 only with a statement, which is made from the text of those files.
 - Terms and a log that are accepted always get a statement, unless the amount is too large to hold.
+- If either file is read and then refused, the command prints no statement and exits with 1.
+- Given two files and no `--help`, it exits with 0 only after printing the whole of a statement that
+  was made from their text.
 
-**Proved of the column of charges:**
+**Proved of the charges:**
 - Only a period on demurrage has a charge, and it's less than a cent from the exact cost of its time.
 - The charges add up to the column's total, which is the amount owed.
 - Each is the nearest cent, with a half going up, whenever those add up to the amount owed. Which ones
   are rounded the other way when they don't is only tested.
-- Putting the column into the table is only tested. So is the rule that `--charges` changes nothing
-  else, and that there's no such column without it.
 
-**Only tested:** reading the two files and refusing a bad row or term, time zones, the wording of
-problems, and all the rest of the printed text, including the periods' lines, their reasons, the
-totals and the sum under the amount. So is the rule that the stay lists each stoppage, holiday and
-occurrence of time off only once.
+**Only tested:**
+- Reading the two files, and refusing a bad row or term. That includes finding every row of the log,
+  and working out which days and hours a holiday, time off or office hours line means.
+- The printed text, apart from the `AMOUNT OWED` line and the figures of the charges. That includes
+  the problems, the periods' lines and their reasons, the totals, and the sum under the amount.
+- That each stoppage, holiday and occurrence of time off is listed only once, and how the pieces that
+  overtime cuts are listed.
+- That `--charges` puts each charge on its period's line and changes nothing else, and that there's no
+  such column without it.
+
+[REVIEWS.md](REVIEWS.md) has the known bugs, and inputs that can give a surprising bill.
+
+**How it's tested:**
 - One test makes up stays and compares each whole statement with that of a separate model
   (src/model.tests). They have times a minute apart, clock changes in several zones, repeated
   stoppages, both kinds of holiday and both kinds of rate. A second adds time off, overtime and
