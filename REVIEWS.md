@@ -79,3 +79,57 @@ These follow README.md and NOTES.md, but could hurt a user. Each gave a statemen
    day, three single minutes show 0.70, 0.69 and 0.69, and the other party isn't told why.
 8. **Should a stay's length have a limit?** Departure in 3026, with daily time off, prints a
    statement of 197 MB, and takes 3 seconds and over 800 MB of memory.
+
+## 2027-01-06, second review: the program at 4c8adc0
+The code is as it was for the review above, whose bugs and questions are still open. One more small
+bug was found, in Turkish text. No wrong bill was found for a correct log and terms.
+
+### What was tried
+- 11,538 random stays in 552 zones, against a new model of the printed text: the events, the list of
+  stoppages and holidays, overtime's pieces, each period's reason, the offsets and the totals. The
+  logs had shuffled rows and columns, mixed case, quoted cells and CR LF. In some, a row was dropped,
+  doubled or moved, and the 2,931 that this made invalid were all refused.
+- Those ran on both the plain build and the release. One differed, in Chisinau in 2024, where the
+  model's older zone data (2025b, against 2026f) changes the clocks an hour sooner.
+- Aliases of zones, other ISO 8601 forms, control characters, other alphabets, comments after terms,
+  lines run together, and rows with too few or too many cells.
+- Files reached by links, pipes and odd names, a full disk and a closed output.
+- 100,000 each of causes, holidays, clock starts and columns, a note of a million lines, and a
+  century's wait for notice. None panicked, and each took under a second.
+
+### Bugs
+The cases use the terms and the stay of the review above, which owe 840.00.
+
+**1. Case matters in a cause that has a Turkish İ or ı, so contradictory terms can give a bill.**
+Add `excused throughout = TAMİR` and `not excused = tamir`, which are the same word, for "repair".
+
+    time,event,cause
+    2026-03-02 00:00,arrived,
+    2026-03-02 12:00,stoppage began,TAMİR
+    2026-03-02 14:00,stoppage ended,TAMİR
+    2026-03-03 00:00,departed,
+
+- Right: a refusal, as with `TAMIR`, which gives "'tamir' is listed twice". NOTES.md says that case
+  doesn't matter in causes, with ß as the one exception, and that contradictory terms get no statement.
+- Seen: exit 0 and 720.00 owed. With `tamir` in the log, the same terms give 840.00.
+- The likelier case is a false refusal. With just `excused throughout = tamir`, this log should owe
+  720.00, but is refused, since "the terms don't list 'tami̇r'". So is `ARIZA` where they list `arıza`.
+
+### For the owner to decide
+These follow README.md and NOTES.md, but could hurt a user. Each gave a statement with no warning.
+The numbers go on from the list above.
+
+9. **Should weekly time off that ends earlier on the same weekday be refused?** A clerk who means
+   "until midnight" may write `time off = Sunday 12:00 to Sunday 00:00`. That excuses six and a half
+   days of every week, so this Monday's stay owes 0.00. With `Sunday 24:00`, it owes 840.00.
+10. **Should a comment after a term be refused?** It's read as part of the value, and can say the
+    opposite of what's applied. `holiday = 2026-03-02 # cancelled` excuses the day, so 0.00 is owed.
+    `excused throughout = engine failure # not agreed: lock closure, strike` excuses `strike`, so two
+    hours of it leave 720.00 owed.
+11. **Should a name that holds another term be refused?** Joining two files of terms, where the first
+    has no final line break, can give `port = Rotterdamholiday = 2026-03-02`. The holiday is lost, so
+    840.00 is owed for 0.00, and only the heading shows it. If the first file ends in a comment, nothing
+    shows it.
+12. **Should `time zone = Greenwich` be refused, as `GMT` is?** It's the same zone, with no summer time,
+    though a Thames port could take it for its own. A stay from 2026-03-28 12:00 to 2026-03-29 12:00
+    owes 840.00, where `Europe/London` gives 780.00.
