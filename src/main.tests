@@ -506,3 +506,36 @@ test "a stay of no length has no periods, and a total charge of nothing" {
     "               Total      0:00       0:00     0:00          0.00",
   ]
 }
+
+// With nothing excused, a stay for all of Monday 2026-03-02 owes 840.00 on these seven lines.
+const monday_terms = """
+  barge = Heron
+  time zone = Europe/Amsterdam
+  laytime = 10h
+  rate = 60 EUR per hour
+  clock starts = at arrived
+  clock stops = at departed
+  excused throughout = breakdown
+
+  """
+
+// The rows start on line 3.
+fn monday_log(rows: Str = "") -> Text {
+  "time,event,cause,note\n2026-03-02 00:00,arrived,,\n{rows}2026-03-03 00:00,departed,,\n"
+}
+
+fn refusal(problem: Str) -> CommandResult {
+  CommandResult { exit_code: 1, stderr: "{problem}\ndemurrage: no statement was made\n" }
+}
+
+test "ditto marks don't hide a breakdown that has week dates or lone CRs" with scenarios {
+  (date, line_break) = each(("2026-W10-1", "\n"), ("2026-03-02", "\r"))
+  rows = "2026-03-02 11:00,remark,,\"{line_break}"
+    + "{date} 12:00,stoppage began,breakdown,{line_break}"
+    + "{date} 14:00,stoppage ended,breakdown,\"\n"
+  with_files(monday_log(rows), monday_terms, () => {
+    expect run_command("log.csv terms.txt") == refusal(
+      "log.csv:3: this note has a line break: look for a stray quote, or put the note on one line"
+    )
+  })
+}
