@@ -1,5 +1,5 @@
 import random
-import ./helpers { listed }
+import ./helpers { line_breaks, listed }
 
 fn problems_in(text: Str) -> List<Text> {
   _ = parse(text, Zone.new_utc()) catch e { return listed(e.problems) }
@@ -95,6 +95,29 @@ test "a log that's accepted has an entry for each row, wherever quotes stray int
   }
 
   expect entries.map(entry => entry.line) == [2, 3, 4, 5]
+}
+
+test "no row is lost in a note, whatever is typed in it and however its line ends" (
+  time: Text,
+  event: Text,
+  seed: u64,
+) {
+  var order = [0, 1, 2, 3], rng = random.new(seed)
+  rng.shuffle(edit order)
+
+  // Each cell is right, or else anything at all that could be between two quotes.
+  cells: List<Text> = [
+    if rng.below(2) == 0 { "2026-12-01 09:00" } else { time.replace("\"", "") },
+    if rng.below(2) == 0 { "berthed" } else { event.replace("\"", "") },
+    "",
+    "",
+  ]
+  ditto: List<Text> = ["2026-12-01 08:00", "remark", "", "\""]
+  rows: List<List<Text>> = [columns, ditto, cells, ditto]
+  lines = rows.map(row => order.map(column => row[column]).join(","))
+  line_break = line_breaks[rng.below(line_breaks.size)]
+  problems = problems_in("{lines[0]}\n{lines[1..].join(line_break)}\n")
+  expect problems.size == 1 and problems[0].starts_with("2: this note")
 }
 
 test "a note may have several lines, unless they read as a row" {

@@ -16,3 +16,15 @@ pub const least_terms = """
   clock starts = at arrived
 
   """
+
+// Each that Unicode has.
+pub const line_breaks: List<Text> = [
+  "\n",
+  "\r\n",
+  "\r",
+  "\u{b}",
+  "\u{c}",
+  "\u{85}",
+  "\u{2028}",
+  "\u{2029}",
+]
