@@ -19,6 +19,7 @@
 9. Office hours never start the clock earlier.
 10. Only a period on demurrage carries a charge.
 11. `--charges` adds its column, and changes nothing else in a statement or a refusal.
+12. No row of the log is ever lost inside a note.
 
 ## Other rules that a user would notice
 - A log is one barge's one stay, and any loading and unloading in that stay share one allowance.
@@ -32,8 +33,6 @@
 - Every event that `clock starts` names must be in the log, since a missing one might have been first.
 - A stoppage needs both its start and its end, and must end before the same cause begins again. Two
   breakdowns at once need two causes.
-- A note of several lines is refused if it has both a time and an event as a row would, since stray
-  quotes, such as ditto marks, would otherwise hide the rows between them.
 - Only the part of a stoppage that's inside the stay matters. One that's wholly outside is listed
   as such. One may run past departure, so a mistyped end date excuses the rest of the stay.
 - A cause that the terms don't list is an error, so that a misspelling can't change the bill.
@@ -75,7 +74,8 @@
 - Case and spacing don't matter in events, causes, columns or the names of terms, though ß isn't SS.
   A currency is three capitals, and always has two decimals.
 - A comment can't follow a term, since "crane #2" is a fair name.
-- Lines end with LF or CR LF. Any other kind of line break inside a line of the terms is refused.
+- Lines end with LF or CR LF. The other kinds of line break are a lone CR, VT, FF, NEL, U+2028 and
+  U+2029. One is refused inside a line of the terms, and in a note, even if its row is otherwise blank.
 - A period's charge is its exact cost to the nearest cent, with a half going up, whenever those add up
   to the amount owed. Otherwise as few as possible are rounded the other way: those nearest to half
   a cent. Of periods with the same fraction of a cent, the earlier ones are rounded up.

@@ -36,7 +36,9 @@ and optionally `cause` and `note`. Rows may be in any order.
   - `overtime began` and `overtime ended`, with no cause. They take turns, from `work started` to
     `work finished`, which must then both be logged. The terms must then have an `overtime` line.
   - `remark`, which changes nothing.
-- **note** is for your own use, and isn't printed.
+- **note** is for your own use, and isn't printed. It must be on one line: a note with a line break
+  of any kind is refused, since two stray quotes, such as ditto marks, would hide the rows between
+  them. A quoted note may hold commas and doubled quotes.
 
 ## The terms
 Lines of `name = value`, such as [example/terms.txt](example/terms.txt). A line that starts with `#`

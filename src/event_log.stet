@@ -1,6 +1,5 @@
 // Reads the rows of a port's event log, which is a CSV file.
 import csv
-import time { Date }
 import zone { Zone }
 import ./input { Problem, Rejected }
 import ./minutes { Minute }
@@ -33,7 +32,6 @@ pub data Entry { line: Int, time: Minute, event: Event }
 pub fn Entry.is_overtime(self) -> Bool { @event is :overtime_began | :overtime_ended }
 
 const columns: List<Text> = ["time", "event", "cause", "note"]
-const cell_ends = ascii_set(",\n")
 
 const event_names: List<Text> = Milestone.all.map(milestone => "{milestone.label}")
   + ["stoppage began", "stoppage ended", "overtime began", "overtime ended", "remark"]
@@ -61,6 +59,13 @@ fn read_rows(text: Str, port_zone: Zone, edit entries: List<Entry>, edit problem
   }
 
   while reader.next() {
+    // Two stray quotes, such as ditto marks, make one note of all the rows between them.
+    if reader.get("note") is some(note) and input.has_line_break(note) {
+      message = "this note has a line break: look for a stray quote, or put the note on one line"
+      problems.push(Problem { line: reader.line, message })
+      continue
+    }
+
     if reader.row.all(cell => cell.is_blank()) { continue }
     entry = parse_row(reader, port_zone) catch problem {
       problems.push(Problem { ..problem, line: reader.line })
@@ -72,10 +77,6 @@ fn read_rows(text: Str, port_zone: Zone, edit entries: List<Entry>, edit problem
 }
 
 fn parse_row(reader: csv.Reader, port_zone: Zone) -> Entry {
-  if reader.get("note") is some(note) and holds_a_row(note) {
-    fail Problem { message: "this note runs on into another row: look for a stray \" in it" }
-  }
-
   written_time = (reader.get("time") else panic("the header was checked")).trim()
   minute = minutes.parse_time(written_time, port_zone) catch reason {
     fail Problem { message: "'{written_time}' {reason.message}" }
@@ -84,15 +85,6 @@ fn parse_row(reader: csv.Reader, port_zone: Zone) -> Entry {
   name = input.normalize(reader.get("event") else panic("the header was checked"))
   cause = input.normalize(reader.get("cause") else "")
   Entry { line: reader.line, time: minute, event: parse_event(name, cause) }
-}
-
-// Two stray quotes, such as ditto marks, make one note of all that's between them. Whatever the
-// order of the columns, that includes a line break, a row's time and a row's event.
-fn holds_a_row(note: Str) -> Bool {
-  if not note.has('\n') { return false }
-  cells = note.split_in(cell_ends).map(cell => input.normalize(cell))
-  cells.any(cell => Date.parse(cell.first_bytes(10)) is not none)
-    and cells.any(cell => event_names.has(cell))
 }
 
 fn parse_event(name: Str, cause: Str) -> Event {

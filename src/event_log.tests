@@ -8,16 +8,16 @@ fn problems_in(text: Str) -> List<Text> {
 
 test "reads a log as a spreadsheet saves it" {
   text = "\u{feff}Event, Time ,Note,Cause\r\n"
-    + "Arrived, 1970-01-01 00:05 ,\"at anchor,\nin the roads\",\r\n"
+    + "Arrived, 1970-01-01 00:05 ,\"at anchor, in the \"\"roads\"\"\",\r\n"
     + ",,,\r\n"
     + "stoppage  began,1970-01-01 01:00,,Heavy Rain\r\n"
     + "stoppage ended,1970-01-01 02:00,,heavy rain\r\n"
     + "remark,1970-01-01 02:01,surveyor aboard,\r\n"
   expect parse(text, Zone.new_utc()) == [
     Entry { line: 2, time: 5, event: :reached(:arrived) },
-    Entry { line: 5, time: 60, event: :began("heavy rain") },
-    Entry { line: 6, time: 120, event: :ended("heavy rain") },
-    Entry { line: 7, time: 121, event: :remark },
+    Entry { line: 4, time: 60, event: :began("heavy rain") },
+    Entry { line: 5, time: 120, event: :ended("heavy rain") },
+    Entry { line: 6, time: 121, event: :remark },
   ]
 }
 
@@ -117,15 +117,23 @@ test "no row is lost in a note, whatever is typed in it and however its line end
   lines = rows.map(row => order.map(column => row[column]).join(","))
   line_break = line_breaks[rng.below(line_breaks.size)]
   problems = problems_in("{lines[0]}\n{lines[1..].join(line_break)}\n")
-  expect problems.size == 1 and problems[0].starts_with("2: this note")
+  expect problems == ["2: {broken_note}"]
 }
 
-test "a note may have several lines, unless they read as a row" {
-  start = "time,event,note\n2026-12-01 08:00,remark,"
-  note = each("the tug\narrived", "agreed on\n2026-11-30, by phone", "2026-12-01 09:00,berthed")
-  expect problems_in("{start}\"{note}\"") == []
-  expect problems_in("{start}\"\n2026-12-01 09:00,berthed,\"")
-    == ["2: this note runs on into another row: look for a stray \" in it"]
+const broken_note =
+  "this note has a line break: look for a stray quote, or put the note on one line"
+
+test "a note is refused just when it has a line break, at the line where its row starts" {
+  start = "time,event,note\n" + each("2026-12-01 08:00,remark,", ",,")
+  note =
+    each("the tug|arrived", "agreed on|2026-11-30, by phone", "|2026-12-01 09:00,berthed,", "|")
+  expect problems_in("{start}\"{note.replace("|", each(line_breaks))}\"") == ["2: {broken_note}"]
+  expect problems_in("time,event,note\n2026-12-01 08:00,remark,\"{note}\"") == []
+}
+
+test "the rows after a note with a line break are still checked, at their own lines" {
+  expect problems_in("time,event,note\n2026-12-01 08:00,remark,\"a\nb\"\n2026-12-01,berthed,")
+    == ["2: {broken_note}", "4: '2026-12-01' isn't a date and time such as 2026-12-24 06:30"]
 }
 
 test "overtime is read, and isn't lost in a note" {
@@ -135,5 +143,5 @@ test "overtime is read, and isn't lost in a note" {
     Entry { line: 3, time: 6, event: :overtime_ended },
   ]
   expect problems_in("time,event,note\n1970-01-01 00:04,remark,\"\n{rows}\"")
-    == ["2: this note runs on into another row: look for a stray \" in it"]
+    == ["2: {broken_note}"]
 }

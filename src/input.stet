@@ -23,3 +23,9 @@ expect normalize(" Barge \t BREAKDOWN ") == "barge breakdown"
 pub fn plain_words(text: Str) -> List<Str> {
   unicode.split_where(text, letter => not unicode.is_letter(letter))
 }
+
+pub fn has_line_break(text: Str) -> Bool {
+  text.chars.any(letter => {
+    letter is '\n' | '\r' | '\u{b}' | '\u{c}' | '\u{85}' | '\u{2028}' | '\u{2029}'
+  })
+}

@@ -117,13 +117,9 @@ fn Draft.read_line(edit self, line: Str, number: Int) {
   if not (line.is_empty() or line.starts_with("#")) { @read_term(line, number) }
 
   // An editor may show one as a new line, and a comment or a name would hide the term after it.
-  if line.chars.any(is_line_break) {
+  if input.has_line_break(line) {
     fail Problem { message: "this has a line break of an unusual kind: type it again" }
   }
-}
-
-fn is_line_break(letter: Char) -> Bool {
-  letter is '\r' | '\u{b}' | '\u{c}' | '\u{85}' | '\u{2028}' | '\u{2029}'
 }
 
 fn Draft.read_term(edit self, line: Str, number: Int) {
