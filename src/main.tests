@@ -539,3 +539,15 @@ test "ditto marks don't hide a breakdown that has week dates or lone CRs" with s
     )
   })
 }
+
+test "a comment after a term doesn't excuse a holiday or a strike" with scenarios {
+  line = each(
+    "holiday = 2026-03-02 # cancelled",
+    "excused throughout = engine failure # not agreed: lock closure, strike",
+  )
+  with_files(monday_log(), monday_terms + line, () => {
+    expect run_command("log.csv terms.txt") == refusal(
+      "terms.txt:8: this has a # with no digit after it: a comment needs a line of its own"
+    )
+  })
+}
