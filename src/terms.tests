@@ -246,3 +246,33 @@ test "office hours that can't be used are reported with their line" {
   text = least_terms + "office hours = Monday 08:00 to 17:00\noffice hours = Friday 22:00 to 06:00"
   expect problems_in(text) == ["7: 'Friday 22:00 to 06:00' doesn't end after it starts"]
 }
+
+const every_term = least_terms + """
+  customer = Maas #1
+  port = Rotterdam
+  clock stops = at departed
+  overtime = counts
+  holiday = 2026-12-25 Noel
+  time off = daily 18:00 to 06:00
+  office hours = Monday 08:00 to 17:00
+  excused in laytime = rain
+  excused throughout = crane #2
+  not excused = strike
+  """
+
+test "a comment is refused after any term, and skipped on a line of its own" (words: Text) {
+  lines = every_term.lines().map(line => "{line}")
+  expect lines.map(line => "{line.cut_text(" = ").0}").sorted()
+    == Term.all.map(term => "{term.label}").sorted()
+
+  gap = each("", " ")
+  said = unicode.words(words).join(" ")
+  for comment in ["#", "# {said}", "#see {said}", "##1{said}", "#2 # {said}"] {
+    for at, line in lines {
+      expect problems_in(every_term.replace(line, line + gap + comment))
+        == ["{at + 1}: this has a # with no digit after it: a comment needs a line of its own"]
+    }
+
+    expect parse("{every_term}\n {comment}").excuses.keys() == ["rain", "crane #2", "strike"]
+  }
+}
