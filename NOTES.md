@@ -73,7 +73,7 @@
   even if it isn't the port's.
 - Case and spacing don't matter in events, causes, columns or the names of terms, though ß isn't SS.
   A currency is three capitals, and always has two decimals.
-- A comment can't follow a term, since "crane #2" is a fair name.
+- The digit that lets a `#` stand in a term may be of any script.
 - Lines end with LF or CR LF. The other kinds of line break are a lone CR, VT, FF, NEL, U+2028 and
   U+2029. One is refused inside a line of the terms, and in a note, even if its row is otherwise blank.
 - A period's charge is its exact cost to the nearest cent, with a half going up, whenever those add up

@@ -131,6 +131,12 @@ fn Draft.read_term(edit self, line: Str, number: Int) {
   }
 
   first_line = @first_lines.get_or_insert(term, number)
+  if has_comment(rest) {
+    fail Problem {
+      message: "this has a # with no digit after it: a comment needs a line of its own",
+    }
+  }
+
   if first_line != number and not term.may_repeat {
     fail Problem { message: "'{name}' was already given on line {first_line}" }
   }
@@ -138,6 +144,13 @@ fn Draft.read_term(edit self, line: Str, number: Int) {
   value = unicode.trim(rest)
   if value.is_empty() { fail Problem { message: "'{name}' has no value" } }
   @set(term, value)
+}
+
+// A # before a digit is part of a name, as in "crane #2".
+fn has_comment(value: Str) -> Bool {
+  value.split('#').list()[1..].any(after => {
+    not (after.chars.first() is some(next) and unicode.is_digit(next))
+  })
 }
 
 fn Draft.set(edit self, term: Term, value: Str) {

@@ -119,7 +119,7 @@ test "causes add up over several lines" {
     == Map<Text, Excuse>.of_pairs([("strike", excuse), ("grève", excuse), ("no trucks", excuse)])
 }
 
-test "case doesn't matter in a length or an event, and a name may have any sign in it" {
+test "case doesn't matter in a length or an event, and a name may have = in it" {
   terms = parse(least_terms.replace("10h", "10H") + "clock stops = At  Departed\nport = A = B")
   expect terms.allowance == 600 and terms.clock_stops == :departed and terms.port_name == "A = B"
 }
@@ -275,4 +275,10 @@ test "a comment is refused after any term, and skipped on a line of its own" (wo
 
     expect parse("{every_term}\n {comment}").excuses.keys() == ["rain", "crane #2", "strike"]
   }
+}
+
+test "a # is part of a name just when a digit is next, in any script" {
+  expect parse(least_terms + "port = #1 dock, #\u{662}").port_name == "#1 dock, #\u{662}"
+  expect problems_in(least_terms + "port = " + each("# to come", "dock # 2", "dock #B", "#1#"))
+    == ["6: this has a # with no digit after it: a comment needs a line of its own"]
 }
