@@ -375,6 +375,7 @@ test "prints each case's statement" with scenarios {
     "overtime_counts",
     "office_hours",
     "rain_on_demurrage",
+    "sunday_afternoon",
   )
   with_files(case_file("{name}.csv"), case_file("{name}.terms"), () => {
     expect run_command("log.csv terms.txt")
@@ -548,6 +549,15 @@ test "a comment after a term doesn't excuse a holiday or a strike" with scenario
   with_files(monday_log(), monday_terms + line, () => {
     expect run_command("log.csv terms.txt") == refusal(
       "terms.txt:8: this has a # with no digit after it: a comment needs a line of its own"
+    )
+  })
+}
+
+test "Sunday afternoon off doesn't excuse Monday" with scenarios {
+  with_files(monday_log(), monday_terms + "time off = Sunday 12:00 to Sunday 00:00", () => {
+    expect run_command("log.csv terms.txt") == refusal(
+      "terms.txt:8: 'Sunday 12:00 to Sunday 00:00' names one day, but doesn't end after it starts: "
+        + "the end of a day is 24:00"
     )
   })
 }
