@@ -70,3 +70,29 @@ test "time off that has no clear length is refused" {
 
   expect time_off == TimeOff.new()
 }
+
+test "weekly time off stays within the days that it names, and is refused only if it can't" {
+  times: List<(Text, Int)> = [
+    ("00:00", 0),
+    ("00:01", 1),
+    ("11:59", 719),
+    ("12:00", 720),
+    ("23:59", 1439),
+    ("24:00", 1440),
+  ]
+  (first, days_later) = (each(0..7), each(0..7))
+  (first_day, last_day) = (Weekday.all[first], Weekday.all[(first + days_later) % 7])
+  midnight = minutes.parse_time("2026-12-{21 + first} 00:00", Zone.new_utc())
+  for (start, from) in times {
+    for (end, to) in times {
+      meant = Span { from: midnight + from, to: midnight + days_later * 1440 + to }
+      has_length = 0 < meant.to - meant.from < 7 * 1440
+      off = parse("{first_day.name} {start} to {last_day.name} {end}") catch _ {
+        expect not has_length
+        continue
+      }
+
+      expect has_length and off.during(meant, Zone.new_utc()) == [meant]
+    }
+  }
+}
