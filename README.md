@@ -68,7 +68,9 @@ accepts other names for weather, such as `regen` or `heat`, which then stop the 
 
 - **Times** in time off and office hours are HH:MM on the port's clocks, and `24:00` ends its day. If
   the clocks repeat a time, it's the first, and if they skip it, it's the change itself. Daily and
-  weekly time off ends when its end time next comes.
+  weekly time off ends when its end time next comes. But weekly time off that names the same day twice
+  is refused unless it ends at a later time than it starts: for Sunday afternoon and evening, write
+  `Sunday 12:00 to Sunday 24:00`, and not `to Sunday 00:00`.
 - **With `overtime = counts`,** holidays and time off are listed in pieces, and the worked ones aren't
   excused. A logged stoppage still applies during them. With `excused`, overtime changes nothing.
 - **With office hours,** notice takes effect at the first minute that's in them and in no holiday or

@@ -119,6 +119,7 @@ pub fn Voyage.with_working_hours(take self, seed: u64) -> Voyage {
     (from, to) = (draw_reading(edit rng, @harbor), draw_reading(edit rng, @harbor))
     if (to - from) % form.cycle == 0 or (form is :dated and to < from) { continue }
     off = Off { form, from, to, writes_24: rng.below(2) == 0 }
+    if form is :weekly and off.day_of(from) == off.day_of(to) and to < from { continue }
     @time_off.append(List.filled(1 + rng.below(2), off))
   }
 
@@ -164,9 +165,14 @@ fn Office.written(self) -> Text {
   "{weekdays[@first_day]}{last} {time_of_day(@opens)} to {time_of_day(@closes)}"
 }
 
+// The day that's written for one of its times, counted from the Saturday.
+fn Off.day_of(self, reading: Int) -> Int {
+  (if @writes_24 { reading - 1 } else { reading }).floor_div(1440)
+}
+
 fn Off.written(self, harbor: Harbor) -> Text {
   ends = [@from, @to].map(reading => {
-    day = (if @writes_24 { reading - 1 } else { reading }).floor_div(1440)
+    day = @day_of(reading)
     shown = time_of_day(reading - day * 1440)
     match @form {
       :daily => shown

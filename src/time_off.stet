@@ -10,6 +10,7 @@ pub table BadTimeOff | message: Str {
   malformed          | "isn't 'daily HH:MM to HH:MM' or 'DAY HH:MM to DAY HH:MM' (weekdays or dates)"
   same_time          | "starts and ends at the same time of its day or week"
   backward           | "doesn't end after it starts"
+  backward_in_day    | "names one day, but doesn't end after it starts: the end of a day is 24:00"
   off_calendar       | "is outside the years 1 to 9998"
 }
 
@@ -29,6 +30,10 @@ fn parse(value: Str) -> Hours {
     ["daily", from, "to", to] => repeating(time_of_day(from), time_of_day(to), :daily)
     [first_day, from, "to", last_day, to] => {
       if Weekday.from_name(first_day) is some(first) and Weekday.from_name(last_day) is some(last) {
+        if first == last and time_of_day(to) <= time_of_day(from) {
+          fail BadTimeOff.backward_in_day
+        }
+
         repeating(first.midnight() + time_of_day(from), last.midnight() + time_of_day(to), :weekly)
       } else {
         once(midnight_on(first_day) + time_of_day(from), midnight_on(last_day) + time_of_day(to))

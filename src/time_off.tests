@@ -19,7 +19,7 @@ test "time off ends when its end time next comes, or on its date" {
     ("daily 24:00 to 06:00", 1, "Wed 2026-12-23 00:00 6:00"),
     ("Saturday 12:00 to Monday 08:00", 7, "Sat 2026-12-26 12:00 44:00"),
     ("Friday 12:00 to Friday 14:00", 7, "Fri 2026-12-25 12:00 2:00"),
-    ("Thursday 12:00 to Thursday 11:59", 1, "Thu 2026-12-17 12:00 167:59"),
+    ("Thursday 00:01 to Wednesday 24:00", 1, "Thu 2026-12-17 00:01 167:59"),
     ("Sunday 24:00 to Monday 24:00", 7, "Mon 2026-12-28 00:00 24:00"),
     ("2026-11-30 12:00 to 2026-12-31 24:00", 1, "Mon 2026-11-30 12:00 756:00"),
   )
@@ -56,7 +56,9 @@ test "time off that has no clear length is refused" {
     ("daily 06:00 to 06:00", BadTimeOff.same_time),
     ("daily 00:00 to 24:00", BadTimeOff.same_time),
     ("daily 24:00 to 00:00", BadTimeOff.same_time),
-    ("Monday 08:00 to Monday 08:00", BadTimeOff.same_time),
+    ("Monday 08:00 to Monday 08:00", BadTimeOff.backward_in_day),
+    ("Thursday 12:00 to Thursday 11:59", BadTimeOff.backward_in_day),
+    ("Sunday 24:00 to Sunday 06:00", BadTimeOff.backward_in_day),
     ("Monday 00:00 to Sunday 24:00", BadTimeOff.same_time),
     ("Friday 24:00 to Saturday 00:00", BadTimeOff.same_time),
     ("2026-12-24 12:00 to 2026-12-24 12:00", BadTimeOff.backward),
