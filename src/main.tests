@@ -376,6 +376,7 @@ test "prints each case's statement" with scenarios {
     "office_hours",
     "rain_on_demurrage",
     "sunday_afternoon",
+    "clocks_back_over_midnight",
   )
   with_files(case_file("{name}.csv"), case_file("{name}.terms"), () => {
     expect run_command("log.csv terms.txt")
@@ -560,4 +561,10 @@ test "Sunday afternoon off doesn't excuse Monday" with scenarios {
         + "the end of a day is 24:00"
     )
   })
+}
+
+test "Saturday's holiday isn't listed for a barge that comes after Sunday first began" {
+  log = "time,event\n2010-11-06 23:45-03:30,arrived\n2010-11-07 02:00,departed\n"
+  charter = case_file("clocks_back_over_midnight.terms").replace("Sunday", "Saturday")
+  expect section(build_statement(log, charter), "STOPPAGES AND HOLIDAYS") == ["none"]
 }
