@@ -5,7 +5,7 @@ import zone { Zone }
 import ./hours { Weekday }
 import ./input
 import ./laytime { Stoppage }
-import ./minutes { Minute }
+import ./minutes { Minute, Span }
 
 // What the statement calls each holiday, by its date or by the number of its weekday.
 pub type Holidays { dated: Map<Date, Text>, weekly: Map<Int, Text> }
@@ -67,30 +67,36 @@ fn has_joined_numbers(name: [u8]) -> Bool {
   false
 }
 
-pub spec fn Holidays.includes(self, date: Date) -> Bool {
-  @dated.has(date) or @weekly.has(date.weekday())
+// Holds if the span runs from when the port's clocks first show that date or a later one, to when
+// they first show any later date.
+pub spec fn is_whole_day(span: Span, date: Date, port_zone: Zone) -> Bool {
+  date.plus_days(1) is some(next_date)
+    and span.from == minutes.first_showing(date.day_number() * 24 * 60, port_zone)
+    and span.to == minutes.first_showing(next_date.day_number() * 24 * 60, port_zone)
 }
 
-// Holds if the stoppage runs from the start of that date to the start of the next.
-pub spec fn fills_day(stoppage: Stoppage, date: Date, port_zone: Zone) -> Bool {
-  date.plus_days(1) is some(next_date)
-    and stoppage.from == minutes.start_of_day(date, port_zone)
-    and stoppage.to == minutes.start_of_day(next_date, port_zone)
+// Holds if the span is the whole of one of the charter's holidays.
+pub spec fn Holidays.includes(self, span: Span, port_zone: Zone) -> Bool {
+  any date: Date {
+    (@dated.has(date) or @weekly.has(date.weekday())) and is_whole_day(span, date, port_zone)
+  }
 }
 
 // Returns a stoppage for each holiday that overlaps the stay.
 pub fn Holidays.during(self, arrived: Minute, departed: Minute, port_zone: Zone) -> List<Stoppage> {
-  // Each is one of the charter's holidays, and stops the clock only while laytime remains.
+  spec stay = Span { from: arrived, to: departed }
+
+  // Each is a holiday that overlaps the stay, and stops the clock only while laytime remains.
   claim every stoppage in result {
     stoppage.excuse is :in_laytime
-      and any date: Date { @includes(date) and fills_day(stoppage, date, port_zone) }
+      and @includes(stoppage.span(), port_zone)
+      and stoppage.span().overlaps(stay)
   }
 
-  // None is left out, from the date of arrival to the date of departure.
-  claim every date in minutes.date_of(arrived, port_zone)
-      .through(minutes.date_of(departed, port_zone)) {
-    if @includes(date) and minutes.start_of_day(date, port_zone) < departed {
-      any stoppage in result { fills_day(stoppage, date, port_zone) }
+  // None of those is left out, whatever dates the clocks show at arrival and at departure.
+  claim every day: Span {
+    if @includes(day, port_zone) and day.overlaps(stay) {
+      any stoppage in result { stoppage.span() == day }
     }
   }
 

@@ -122,3 +122,45 @@ test "a name may repeat its own date, or number the days of a feast" {
   name = each("4th of July", "Independence Day 2026", "Saints Peter and Paul", "Fair (day 3)")
   expect holidays.add("2026-07-04 {name}")
 }
+
+// These go back across a midnight, onto one or by a whole day, and skip a midnight or a whole day.
+const odd_changes: List<(Text, Text)> = [
+  ("America/St_Johns", "2010-11-07 02:31Z"),
+  ("Antarctica/Casey", "2010-03-04 15:00Z"),
+  ("America/Havana", "2026-11-01 05:00Z"),
+  ("America/Juneau", "1867-10-19 00:32Z"),
+  ("America/Santiago", "2026-09-06 04:00Z"),
+  ("Pacific/Apia", "2011-12-30 10:00Z"),
+]
+
+test "a holiday is found just when it overlaps the stay, however the clocks change" {
+  (name, written) = each(odd_changes)
+  port_zone = tzdata.load(name) else panic("the zone exists")
+  change = minutes.parse_time(written, port_zone)
+  var holidays = Holidays.new()
+  for weekday in Weekday.all { expect holidays.add("every {weekday.name}") }
+
+  // Watches the clocks, and begins a day whenever they show a later date than any so far.
+  var starts = List<(Minute, Date)>()
+  for minute in change - 4 * 1440..change + 4 * 1440 {
+    date = port_zone.to_local(Moment.from_seconds(minute * 60)).date
+    if starts.last() is some((_, latest)) and date <= latest { continue }
+    starts.push((minute, date))
+  }
+
+  edges = [change] + starts[2..starts.size - 1].map(start => start.0)
+  times = edges.flat_map(edge => [edge - 1, edge, edge + 1, edge + 45])
+  for arrived in times {
+    for departed in times.filter(time => time >= arrived) {
+      var expected = List<Stoppage>()
+      for at in 1..starts.size {
+        ((from, date), (to, _)) = (starts[at - 1], starts[at])
+        if to <= arrived or departed <= from { continue }
+        cause = "holiday ({Weekday.all[date.weekday() - 1].title})"
+        expected.push(Stoppage { from, to, cause, excuse: :in_laytime })
+      }
+
+      expect holidays.during(arrived, departed, port_zone) == expected
+    }
+  }
+}

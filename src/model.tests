@@ -14,6 +14,7 @@ pub table Harbor | zone_name: Str | month: Str | saturday: Int | offset: Int | c
   half_hour_change | "Australia/Lord_Howe" | "2026-10" | 3  | 630  | 1560 | 30
   skips_midnight   | "America/Santiago"    | "2026-09" | 5  | -240 | 1440 | 60
   repeats_evening  | "America/Santiago"    | "2026-04" | 4  | -180 | 1440 | -60
+  repeats_midnight | "America/St_Johns"    | "2010-11" | 6  | -150 | 1441 | -60
 }
 
 table Cause | label: Str  | term: Str            | effect: Str {
@@ -148,7 +149,7 @@ fn Harbor.shift_at(self, minute: Int) -> Int {
 fn Harbor.day_of(self, minute: Int) -> Int { (minute + @shift_at(minute)).floor_div(1440) }
 
 fn Harbor.date(self, day: Int) -> Text {
-  "{Date.parse("{@month}-01")?.plus_days(@saturday - 1 + day) else panic("it's in 2026")}"
+  "{Date.parse("{@month}-01")?.plus_days(@saturday - 1 + day) else panic("it's a date")}"
 }
 
 // The first minute at which the clocks show this reading or a later one.
@@ -239,14 +240,14 @@ pub fn Voyage.terms_text(self) -> Text {
 // The holidays and the time off.
 fn Voyage.closed(self) -> List<Span> {
   var spans = List<Span>()
-  for day in @harbor.day_of(@times[0])..=@harbor.day_of(@times[5]) {
+  for day in -1..5 {
     if day != @feast_day and not (day == 1 and @has_sundays_off) { continue }
     cause = if day == @feast_day { "holiday (Feast)" } else { "holiday (Sunday)" }
-    var from = max(day * 1440 - 60, 0)
+    var from = day * 1440 - 60
     while @harbor.day_of(from) < day { from += 1 }
     var to = from
-    while @harbor.day_of(to) == day { to += 1 }
-    if from < @times[5] {
+    while @harbor.day_of(to) <= day { to += 1 }
+    if from < @times[5] and @times[0] < to {
       spans.push(Span { from, to, cause, effect: Cause.rain.effect })
     }
   }
