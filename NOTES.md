@@ -20,6 +20,8 @@
 10. Only a period on demurrage carries a charge.
 11. `--charges` adds its column, and changes nothing else in a statement or a refusal.
 12. No row of the log is ever lost inside a note.
+13. Every holiday that overlaps the stay is excused while laytime remains, unless overtime that counts
+    was worked in it.
 
 ## Other rules that a user would notice
 - A log is one barge's one stay, and any loading and unloading in that stay share one allowance.
@@ -41,6 +43,9 @@
 - `excused throughout` accepts a cause named "time off" or "night", since some charters excuse those
   hours on demurrage. It's a logged stoppage like any other, so it applies through overtime too.
 - A holiday is one whole day. Part of a day, or several days, is given as time off.
+- A holiday runs from the first instant that the port's clocks show its date or a later one, to the
+  first that they show any later date. It applies, and is listed, just when that overlaps the stay.
+  So one on a date that the clocks skip is dropped.
 - Time off is daily, weekly or dated, and is excused as a holiday is. Each occurrence that overlaps
   the stay is listed whole. A value that's given twice counts once, but two values for the same hours,
   such as `to 24:00` and `to 00:00`, are both listed.

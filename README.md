@@ -111,9 +111,8 @@ back, is only tested.
 - Every logged stoppage applies from its start to its end, whatever the order of the rows, and is
   excused as the terms say. Nothing else stops the clock but holidays and time off.
 - Holidays and time off are excused only while laytime remains.
-- Each holiday is a whole day that the terms name. None is left out, from the date of arrival to the
-  date of departure.
-- Every occurrence of time off that overlaps the stay applies, and no other.
+- Every holiday and occurrence of time off that overlaps the stay applies, and no other. Each holiday
+  is a whole day that the terms name.
 - Overtime that counts takes away only a holiday's or time off's excuse, in just the minutes worked.
   The same log never has less demurrage under `counts` than under `excused`.
 - No cause that's recognized as weather is excused throughout. Recognizing one is only tested.

@@ -111,12 +111,11 @@ pub fn closed_times(terms: Terms, stay: Span) -> List<Stoppage> {
   claim every stoppage in result { stoppage.excuse is :in_laytime }
   claim every stoppage: Stoppage {
     result.has(stoppage)
-      == (terms.holidays.during(stay.from, stay.to, terms.port_zone).has(stoppage)
+      == (terms.holidays.during(stay, terms.port_zone).has(stoppage)
         or (terms.time_off.includes(stoppage, terms.port_zone) and stoppage.span().overlaps(stay)))
   }
 
-  terms.holidays.during(stay.from, stay.to, terms.port_zone)
-    + terms.time_off.during(stay, terms.port_zone)
+  terms.holidays.during(stay, terms.port_zone) + terms.time_off.during(stay, terms.port_zone)
 }
 
 // Returns when notice takes effect, given the time from when it was given until departure.

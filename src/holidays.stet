@@ -5,7 +5,7 @@ import zone { Zone }
 import ./hours { Weekday }
 import ./input
 import ./laytime { Stoppage }
-import ./minutes { Minute, Span }
+import ./minutes { Span, max_offset }
 
 // What the statement calls each holiday, by its date or by the number of its weekday.
 pub type Holidays { dated: Map<Date, Text>, weekly: Map<Int, Text> }
@@ -83,9 +83,7 @@ pub spec fn Holidays.includes(self, span: Span, port_zone: Zone) -> Bool {
 }
 
 // Returns a stoppage for each holiday that overlaps the stay.
-pub fn Holidays.during(self, arrived: Minute, departed: Minute, port_zone: Zone) -> List<Stoppage> {
-  spec stay = Span { from: arrived, to: departed }
-
+pub fn Holidays.during(self, stay: Span, port_zone: Zone) -> List<Stoppage> {
   // Each is a holiday that overlaps the stay, and stops the clock only while laytime remains.
   claim every stoppage in result {
     stoppage.excuse is :in_laytime
@@ -100,14 +98,31 @@ pub fn Holidays.during(self, arrived: Minute, departed: Minute, port_zone: Zone)
     }
   }
 
+  // The clocks may go back to an earlier date, so this tries every date that they could show.
+  first = (stay.from - max_offset).floor_div(1440)
+  last = (stay.to + max_offset).floor_div(1440)
   var stoppages = List<Stoppage>()
-  for date in minutes.date_of(arrived, port_zone).through(minutes.date_of(departed, port_zone)) {
+  for day_number in first..last + 1 {
+    invariant every done: Date {
+      every span: Span {
+        if done.day_number() < day_number
+            and (@dated.has(done) or @weekly.has(done.weekday()))
+            and is_whole_day(span, done, port_zone)
+            and span.overlaps(stay) {
+          any stoppage in stoppages { stoppage.span() == span }
+        }
+      }
+    }
+
+    date = Date.from_day_number(day_number)
     cause = @dated.get(date) else @weekly.get(date.weekday()) else continue
-    next_date = date.plus_days(1) else panic("a stay ends well before the calendar does")
-    from = minutes.start_of_day(date, port_zone)
-    to = minutes.start_of_day(next_date, port_zone)
-    if from < departed {
-      stoppages.push(Stoppage { from, to, cause, excuse: :in_laytime })
+    day = Span {
+      from: minutes.first_showing(day_number * 1440, port_zone),
+      to: minutes.first_showing((day_number + 1) * 1440, port_zone),
+    }
+
+    if day.overlaps(stay) {
+      stoppages.push(Stoppage { from: day.from, to: day.to, cause, excuse: :in_laytime })
     }
   }
 

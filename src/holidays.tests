@@ -1,4 +1,5 @@
 import tzdata
+import ./minutes { Minute }
 
 // Gives each holiday in the stay as its start, its length and its name.
 fn found(lines: [Str], arrived: Str, departed: Str) -> List<Text> {
@@ -8,7 +9,7 @@ fn found(lines: [Str], arrived: Str, departed: Str) -> List<Text> {
 
   from = minutes.parse_time(arrived, port_zone)
   to = minutes.parse_time(departed, port_zone)
-  holidays.during(from, to, port_zone).map(day => {
+  holidays.during(Span { from, to }, port_zone).map(day => {
     start = minutes.format_time(day.from, port_zone, false)
     "{start} {minutes.format_length(day.to - day.from)} {day.cause}"
   })
@@ -160,7 +161,7 @@ test "a holiday is found just when it overlaps the stay, however the clocks chan
         expected.push(Stoppage { from, to, cause, excuse: :in_laytime })
       }
 
-      expect holidays.during(arrived, departed, port_zone) == expected
+      expect holidays.during(Span { from: arrived, to: departed }, port_zone) == expected
     }
   }
 }

@@ -68,15 +68,6 @@ pub fn parse_time(text: Str, port_zone: Zone) -> Minute {
 
 fn moment_of(minute: Minute) -> Moment { Moment.from_seconds(minute * 60) }
 
-pub fn date_of(minute: Minute, port_zone: Zone) -> time.Date {
-  port_zone.to_local(moment_of(minute)).date
-}
-
-// Returns the day's first whole minute. Only the offsets of long ago have seconds to round.
-pub fn start_of_day(date: time.Date, port_zone: Zone) -> Minute {
-  port_zone.start_of_day(date).seconds().ceil_div(60)
-}
-
 // Returns the first minute at which the port's clocks show this reading or a later one.
 pub fn first_showing(reading: Reading, port_zone: Zone) -> Minute {
   claim reading - max_offset <= result <= reading + max_offset
