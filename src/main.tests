@@ -377,6 +377,7 @@ test "prints each case's statement" with scenarios {
     "rain_on_demurrage",
     "sunday_afternoon",
     "clocks_back_over_midnight",
+    "turkish_causes",
   )
   with_files(case_file("{name}.csv"), case_file("{name}.terms"), () => {
     expect run_command("log.csv terms.txt")
@@ -567,4 +568,20 @@ test "Saturday's holiday isn't listed for a barge that comes after Sunday first 
   log = "time,event\n2010-11-06 23:45-03:30,arrived\n2010-11-07 02:00,departed\n"
   charter = case_file("clocks_back_over_midnight.terms").replace("Sunday", "Saturday")
   expect section(build_statement(log, charter), "STOPPAGES AND HOLIDAYS") == ["none"]
+}
+
+test "a Turkish İ or ı doesn't hide a repeated cause, or weather" with scenarios {
+  weather = "can only be excused in laytime: weather and holidays count on demurrage"
+  (lines, problem) = each(
+    ("excused throughout = TAMİR\nnot excused = tamir", "9: 'tamir' is listed twice"),
+    ("excused throughout = ARIZA\nnot excused = arıza", "9: 'arıza' is listed twice"),
+    ("excused throughout = RAİN", "8: 'rain' {weather}"),
+    ("excused throughout = raın", "8: 'raın' {weather}"),
+  )
+  log = monday_log(
+    "2026-03-02 12:00,stoppage began,TAMİR,\n2026-03-02 14:00,stoppage ended,TAMİR,\n"
+  )
+  with_files(log, monday_terms + lines, () => {
+    expect run_command("log.csv terms.txt") == refusal("terms.txt:{problem}")
+  })
 }
