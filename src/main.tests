@@ -1,5 +1,6 @@
 // These tests run the real main on a simulated machine.
 import random
+import unicode
 import server/scenarios { CommandResult, run_command, start_command }
 import ./helpers { least_terms }
 import ./model { Harbor, Voyage }
@@ -584,4 +585,53 @@ test "a Turkish İ or ı doesn't hide a repeated cause, or weather" with scenari
   with_files(log, monday_terms + lines, () => {
     expect run_command("log.csv terms.txt") == refusal("terms.txt:{problem}")
   })
+}
+
+// Gives the text in capitals and in lower case, by the usual rules and by Turkish ones.
+fn in_each_case(text: Str) -> List<Text> {
+  [
+    unicode.upper(text),
+    unicode.lower(text),
+    unicode.upper(text.replace("i", "İ")),
+    unicode.lower(text.replace("I", "ı").replace("İ", "i")),
+  ]
+}
+
+fn monday_stopped_by(began: Str, ended: Str) -> Text {
+  monday_log("2026-03-02 12:00,stoppage began,{began},\n2026-03-02 14:00,stoppage ended,{ended},\n")
+}
+
+test "a cause is the same in any case, whichever of Unicode's letters it has, apart from ß" {
+  for code in 0..0x2_0000 {
+    letter = Char.of(u32(code)) else continue
+    if in_each_case("{letter}").all(other => other == "{letter}") or letter == 'ß' { continue }
+
+    // Sigma has a form for the end of a word, and an accent may follow any letter.
+    cause = unicode.nfd("{letter}\u{323}") + "x{letter}"
+    charter = monday_terms + "excused throughout = {cause}\n"
+    expected = build_statement(monday_stopped_by(cause, cause), charter)
+    expect amount_owed(expected) == 720_00
+    for other in Set.of(in_each_case(cause)) {
+      expect build_statement(monday_stopped_by(other, cause), charter) == expected
+      expect build_statement(monday_log(), "{charter}not excused = {other}") fails :bad_terms(_)
+    }
+  }
+}
+
+fn with_any_i(text: Str, edit rng: random.Rng) -> Text {
+  var typed = ""
+  for letter in text.chars {
+    typed += if letter == 'i' { ["I", "i", "İ", "ı", "I\u{307}"][rng.below(5)] } else { "{letter}" }
+  }
+
+  typed
+}
+
+test "I, i, İ and ı are one letter wherever case doesn't matter" (harbor: Harbor, seed: u64) {
+  voyage = Voyage.new(harbor, seed).with_working_hours(seed)
+  var rng = random.new(seed)
+  log = with_any_i(shuffled_log(voyage.log_rows(), seed), edit rng)
+  charter = with_any_i(voyage.terms_text().replace(harbor.zone_name, "ZONE"), edit rng)
+  text = build_statement(log, charter.replace("ZONE", harbor.zone_name))
+  expect text.replace("ı", "i") == voyage.statement()
 }
