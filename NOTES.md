@@ -22,6 +22,7 @@
 12. No row of the log is ever lost inside a note.
 13. Every holiday that overlaps the stay is excused while laytime remains, unless overtime that counts
     was worked in it.
+14. Changing the case of a cause never changes the bill, apart from ß.
 
 ## Other rules that a user would notice
 - A log is one barge's one stay, and any loading and unloading in that stay share one allowance.
@@ -77,7 +78,8 @@
   time is written with a T, as in `2026-12-24T06:00-08:00`. Any other offset is taken as given,
   even if it isn't the port's.
 - Case and spacing don't matter in events, causes, columns or the names of terms, though ß isn't SS.
-  A currency is three capitals, and always has two decimals.
+  Letters with the same capital are the same, such as σ and ς, or ﬁ and fi. Accents do matter.
+- A currency is three capitals, and always has two decimals.
 - The digit that lets a `#` stand in a term may be of any script.
 - Lines end with LF or CR LF. The other kinds of line break are a lone CR, VT, FF, NEL, U+2028 and
   U+2029. One is refused inside a line of the terms, and in a note, even if its row is otherwise blank.

@@ -1,7 +1,7 @@
 // Reads the rows of a port's event log, which is a CSV file.
 import csv
 import zone { Zone }
-import ./input { Problem, Rejected }
+import ./input { Problem, Rejected, Spellings }
 import ./minutes { Minute }
 
 // The events that happen at most once in a stay.
@@ -36,9 +36,10 @@ const columns: List<Text> = ["time", "event", "cause", "note"]
 const event_names: List<Text> = Milestone.all.map(milestone => "{milestone.label}")
   + ["stoppage began", "stoppage ended", "overtime began", "overtime ended", "remark"]
 
-pub fn parse(text: Str, port_zone: Zone) -> List<Entry> {
+// Spells each cause as `causes` does, or else as its first row does.
+pub fn parse(text: Str, port_zone: Zone, take causes: Spellings) -> List<Entry> {
   var entries = List<Entry>(), problems = List<Problem>()
-  read_rows(text, port_zone, edit entries, edit problems) catch e {
+  read_rows(text, port_zone, edit causes, edit entries, edit problems) catch e {
     problems.push(Problem { line: e.line, message: "this isn't valid CSV: {e.kind.message()}" })
   }
 
@@ -46,7 +47,13 @@ pub fn parse(text: Str, port_zone: Zone) -> List<Entry> {
   entries
 }
 
-fn read_rows(text: Str, port_zone: Zone, edit entries: List<Entry>, edit problems: List<Problem>) {
+fn read_rows(
+  text: Str,
+  port_zone: Zone,
+  edit causes: Spellings,
+  edit entries: List<Entry>,
+  edit problems: List<Problem>,
+) {
   var reader = csv.named_reader(text, ',')
   reader.rename_columns(name => input.normalize(name))
 
@@ -67,7 +74,7 @@ fn read_rows(text: Str, port_zone: Zone, edit entries: List<Entry>, edit problem
     }
 
     if reader.row.all(cell => cell.is_blank()) { continue }
-    entry = parse_row(reader, port_zone) catch problem {
+    entry = parse_row(reader, port_zone, edit causes) catch problem {
       problems.push(Problem { ..problem, line: reader.line })
       continue
     }
@@ -76,18 +83,19 @@ fn read_rows(text: Str, port_zone: Zone, edit entries: List<Entry>, edit problem
   }
 }
 
-fn parse_row(reader: csv.Reader, port_zone: Zone) -> Entry {
+fn parse_row(reader: csv.Reader, port_zone: Zone, edit causes: Spellings) -> Entry {
   written_time = (reader.get("time") else panic("the header was checked")).trim()
   minute = minutes.parse_time(written_time, port_zone) catch reason {
     fail Problem { message: "'{written_time}' {reason.message}" }
   }
 
-  name = input.normalize(reader.get("event") else panic("the header was checked"))
-  cause = input.normalize(reader.get("cause") else "")
+  name = reader.get("event") else panic("the header was checked")
+  cause = causes.add(reader.get("cause") else "")
   Entry { line: reader.line, time: minute, event: parse_event(name, cause) }
 }
 
-fn parse_event(name: Str, cause: Str) -> Event {
+fn parse_event(written_name: Str, cause: Str) -> Event {
+  name = input.normalize(written_name)
   if name == "stoppage began" or name == "stoppage ended" {
     if cause.is_empty() { fail Problem { message: "'{name}' needs a cause" } }
     return if name == "stoppage began" { :began(cause) } else { :ended(cause) }
@@ -104,7 +112,7 @@ fn parse_event(name: Str, cause: Str) -> Event {
   } else {
     last = event_names.size - 1
     known = "{event_names[..last].join(", ")} or {event_names[last]}"
-    fail Problem { message: "'{name}' isn't an event: use {known}" }
+    fail Problem { message: "'{input.spelling(written_name)}' isn't an event: use {known}" }
   }
 
   if not cause.is_empty() { fail Problem { message: "only a stoppage has a cause" } }

@@ -13,11 +13,45 @@ pub fn reject_if_any(problems: [Problem]) {
   fail Rejected { problems: problems.sorted_by(problem => problem.line else Int.max_value()) }
 }
 
+// Returns a name as it's printed: in lower case, with single spaces and one encoding of accents.
+pub fn spelling(name: Str) -> Text {
+  lowered = unicode.lower(name.replace("İ", "i").replace("I\u{307}", "i"))
+  unicode.words(unicode.nfc(lowered)).join(" ")
+}
+
+expect spelling(" IŞIK \t TAMİRİ arıza ") == "işik tamiri arıza"
+
 // Returns the form in which names are compared, so that case, spacing and the encoding of accents
-// don't matter. A cause is printed in this form, which `unicode.name_key` would misspell.
-pub fn normalize(name: Str) -> Text { unicode.words(unicode.nfc(unicode.lower(name))).join(" ") }
+// don't matter. Unlike in `unicode.name_key`, I, i, İ and ı are one letter, and ß isn't ss.
+pub fn normalize(name: Str) -> Text {
+  spelled = spelling(name)
+  if spelled.is_ascii() { return spelled }
+  folded = unicode.nfd(spelled).split_text("ß").map(part => unicode.fold_full(part)).join("ß")
+
+  // Other programs write İ in lower case as an i with a dot among its accents.
+  var key = "", is_on_i = false
+  for letter in folded.replace("ı", "i").chars {
+    if unicode.category(letter) is not :nonspacing_mark { is_on_i = letter == 'i' }
+    if not (is_on_i and letter == '\u{307}') { key.push_char(letter) }
+  }
+
+  unicode.nfc(key)
+}
 
 expect normalize(" Barge \t BREAKDOWN ") == "barge breakdown"
+expect normalize("STRAẞE") == "straße" and normalize("ŻURAW") == "żuraw"
+
+// Gives each name one spelling, however else it's written later.
+pub type Spellings { by_key: Map<Text, Text> }
+
+pub fn Spellings.new() -> Spellings { Spellings { by_key: Map() } }
+
+pub fn Spellings.has(self, name: Str) -> Bool { @by_key.has(normalize(name)) }
+
+// Returns the spelling under which the name was first added.
+pub fn Spellings.add(edit self, name: Str) -> Text {
+  @by_key.get_or_insert_by(normalize(name), () => spelling(name))
+}
 
 // Returns the runs of letters, so that a word is found whatever signs are next to it.
 pub fn plain_words(text: Str) -> List<Str> {

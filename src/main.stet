@@ -27,7 +27,7 @@ fn build_statement(log_text: Str, terms_text: Str, shows_charges: Bool = false) 
   // Whatever the two files are read as, the bill is for the minutes counted beyond the allowance.
   claim if succeeds {
     terms.parse(terms_text) returns charter
-      and event_log.parse(log_text, charter.port_zone) returns entries
+      and event_log.parse(log_text, charter.port_zone, charter.causes) returns entries
       and facts.establish(entries, charter) returns established
       and any owed: Money {
         charter.rate.comes_to(laytime.minutes_over(established.stay), owed)
@@ -37,7 +37,7 @@ fn build_statement(log_text: Str, terms_text: Str, shows_charges: Bool = false) 
 
   // Files that the readers accept always get a statement, unless its amount is too large to hold.
   claim if terms.parse(terms_text) returns charter
-      and event_log.parse(log_text, charter.port_zone) returns entries
+      and event_log.parse(log_text, charter.port_zone, charter.causes) returns entries
       and facts.establish(entries, charter) returns established
       and charter.rate.amount.units * laytime.minutes_over(established.stay)
         <= Int.max_value() * charter.rate.per.minutes {
@@ -45,7 +45,10 @@ fn build_statement(log_text: Str, terms_text: Str, shows_charges: Bool = false) 
   }
 
   charter = terms.parse(terms_text) catch e { fail Refusal.bad_terms(e) }
-  established = facts.establish(event_log.parse(log_text, charter.port_zone), charter) catch e {
+  established = facts.establish(
+    event_log.parse(log_text, charter.port_zone, charter.causes),
+    charter,
+  ) catch e {
     fail Refusal.bad_log(e)
   }
 

@@ -635,3 +635,28 @@ test "I, i, İ and ı are one letter wherever case doesn't matter" (harbor: Harb
   text = build_statement(log, charter.replace("ZONE", harbor.zone_name))
   expect text.replace("ı", "i") == voyage.statement()
 }
+
+test "a cause is printed as the terms spell it, in lower case" {
+  (listed, logged, printed) = each(
+    ("TAMİR", "tamır", "tamir"),
+    ("ARIZA", "arıza", "ariza"),
+    ("Arıza", "ARİZA", "arıza"),
+    ("ΠΑΓΟΣ", "παγοσ", "παγος"),
+  )
+  text = build_statement(monday_stopped_by(logged, logged), monday_terms + "not excused = {listed}")
+  expect section(text, "STOPPAGES AND HOLIDAYS")[1].contains("  {printed}  ")
+  expect reasons(text).has("on demurrage; {printed} isn't excused")
+}
+
+test "a name that isn't known is reported once, as its file spells it" with scenarios {
+  (log, more_terms, problem) = each(
+    (monday_stopped_by("Yağış", "YAĞIŞ"), "", "log.csv:3: the terms don't list 'yağış' as "),
+    (monday_log("2026-03-02 12:00,Varış,,\n"), "", "log.csv:3: 'varış' isn't an event"),
+    (monday_log(), "Alıcı = Maas", "terms.txt:8: 'alıcı' isn't a term"),
+  )
+  with_files(log, monday_terms + more_terms, () => {
+    result = run_command("log.csv terms.txt")
+    expect result.exit_code == 1 and result.stderr.lines().size == 2
+    expect result.stderr.starts_with(problem)
+  })
+}

@@ -6,7 +6,7 @@ import ./charge { Rate }
 import ./event_log { Milestone }
 import ./facts
 import ./holidays { Holidays }
-import ./input { Problem, Rejected }
+import ./input { Problem, Rejected, Spellings }
 import ./laytime { Excuse }
 import ./minutes { Minutes }
 import ./office_hours { OfficeHours }
@@ -31,7 +31,8 @@ pub data Terms {
   time_off: TimeOff,
   overtime: Overtime?,
   office_hours: OfficeHours,
-  excuses: Map<Text, Excuse>,  // by cause
+  causes: Spellings,
+  excuses: Map<Text, Excuse>,  // by cause, as `causes` spells it
 }
 
 table Term           | label: Str           | is_required: Bool | may_repeat: Bool {
@@ -67,6 +68,7 @@ type Draft {
   time_off: TimeOff = TimeOff.new(),
   overtime: Overtime? = none,
   office_hours: OfficeHours = OfficeHours.new(),
+  causes: Spellings = Spellings.new(),
   excuses: Map<Text, Excuse> = Map(),
 }
   claim limits_weather(@excuses)
@@ -127,7 +129,7 @@ fn Draft.read_term(edit self, line: Str, number: Int) {
   name = input.normalize(written_name)
   term = Term.all.first_where(known => known.label == name) else {
     known = Term.all.map(known => known.label).join(", ")
-    fail Problem { message: "'{name}' isn't a term: use {known}" }
+    fail Problem { message: "'{input.spelling(written_name)}' isn't a term: use {known}" }
   }
 
   first_line = @first_lines.get_or_insert(term, number)
@@ -201,6 +203,7 @@ fn Draft.finish(self) -> Terms? {
     time_off: @time_off,
     overtime: @overtime,
     office_hours: @office_hours,
+    causes: @causes,
     excuses: @excuses,
   }
 }
@@ -236,15 +239,16 @@ table parse_clock_stop(text: Str) -> Milestone? {
 
 fn Draft.add_causes(edit self, list: Str, excuse: Excuse) {
   for written in list.split(',') {
-    cause = input.normalize(written)
+    cause = input.spelling(written)
     if cause.is_empty() { fail Problem { message: "the list has an empty cause" } }
-    if @excuses.has(cause) { fail Problem { message: "'{cause}' is listed twice" } }
+    if @causes.has(written) { fail Problem { message: "'{cause}' is listed twice" } }
     if excuse is :throughout and is_weather_or_holiday(cause) {
       fail Problem {
         message: "'{cause}' can only be excused in laytime: weather and holidays count on demurrage",
       }
     }
 
+    _ = @causes.add(written)
     @excuses[cause] = excuse
   }
 }
@@ -261,7 +265,7 @@ const endings: List<Text> = ["", "s", "y", "ed", "ing", "fall", "falls", "storm"
 const look_alikes: List<Text> = ["winding", "swelling"]
 
 fn is_weather_or_holiday(cause: Str) -> Bool {
-  input.plain_words(cause).any(word => {
+  input.plain_words(input.normalize(cause)).any(word => {
     not look_alikes.has(word) and weather_and_holiday_words.any(known => {
       word.strip_prefix(known) is some(ending) and endings.has(ending)
     })
