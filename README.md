@@ -116,6 +116,7 @@ back, is only tested.
 - Holidays and time off are excused only while laytime remains.
 - Every holiday and occurrence of time off that overlaps the stay applies, and no other. Each holiday
   is a whole day that the terms name.
+- Every minute of a holiday that's in the stay has its excuse, unless it's in overtime that counts.
 - Overtime that counts takes away only a holiday's or time off's excuse, in just the minutes worked.
   The same log never has less demurrage under `counts` than under `excused`.
 - No cause that's recognized as weather is excused throughout. Recognizing one is only tested.

@@ -109,6 +109,12 @@ pub fn establish(entries: [Entry], terms: Terms) -> Facts {
 // Returns the holidays and the time off that overlap the stay, each of them whole.
 pub fn closed_times(terms: Terms, stay: Span) -> List<Stoppage> {
   claim every stoppage in result { stoppage.excuse is :in_laytime }
+  claim every day: Span {
+    if terms.holidays.includes(day, terms.port_zone) and day.overlaps(stay) {
+      any stoppage in result { stoppage.span() == day }
+    }
+  }
+
   claim every stoppage: Stoppage {
     result.has(stoppage)
       == (terms.holidays.during(stay, terms.port_zone).has(stoppage)

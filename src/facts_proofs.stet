@@ -77,6 +77,26 @@ pub proof fn minutes_are_excused_as_logged(
   }
 }
 
+// The customer gets every minute of a holiday that's in the stay, unless it was worked as overtime
+// that counts.
+pub proof fn no_holiday_is_lost(entries: [Entry], terms: Terms, day: Span, minute: Int) {
+  require terms.holidays.includes(day, terms.port_zone) and day.from <= minute < day.to
+  require not is_counted_overtime(entries, terms, minute)
+  claim if establish(entries, terms) returns facts
+      and facts.stay.arrived <= minute < facts.stay.departed {
+    laytime.is_covered(facts.stay, minute, :in_laytime)
+  }
+
+  if establish(entries, terms) returns facts
+      and closed_times(terms, facts.stay.span()) returns closed
+      and facts.stay.arrived <= minute < facts.stay.departed {
+    prove day.overlaps(facts.stay.span())
+    prove any stoppage in closed { stoppage.span() == day }
+    prove office_hours.is_closed(closed, minute)
+    minutes_are_excused_as_logged(entries, terms, minute, :in_laytime)
+  }
+}
+
 // Counting overtime never lowers the bill.
 pub proof fn overtime_never_lowers_the_bill(entries: [Entry], terms: Terms) {
   require terms.overtime == :excused
