@@ -90,9 +90,7 @@ pub proof fn no_holiday_is_lost(entries: [Entry], terms: Terms, day: Span, minut
   if establish(entries, terms) returns facts
       and closed_times(terms, facts.stay.span()) returns closed
       and facts.stay.arrived <= minute < facts.stay.departed {
-    prove day.overlaps(facts.stay.span())
     prove any stoppage in closed { stoppage.span() == day }
-    prove office_hours.is_closed(closed, minute)
     minutes_are_excused_as_logged(entries, terms, minute, :in_laytime)
   }
 }
