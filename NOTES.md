@@ -1,10 +1,9 @@
 # Notes
 
 ## Open questions about the spec
-- **May a period's charge be a cent away from what a calculator gives?** The ticket for `--charges`
-  doesn't say how to round. Three periods of 0.694 each round to 0.69, but 2.08 is owed, so rounding
-  each alone would break rule 1 or 5. Here the column always adds up to the amount owed, and shows
-  0.70, 0.69 and 0.69. The statement doesn't remark on that, since the rest of it mustn't change.
+- **Is dropping an accent in capitals a change of case?** Greek is written that way, so `βλάβη` becomes
+  `ΒΛΑΒΗ`. Here accents always matter, so those are two causes. A log's `ΒΛΑΒΗ` is refused where the
+  terms list only `βλάβη`, but terms may list both, under different excuses.
 
 ## Rules that must always hold
 1. Every minute of the stay is in exactly one period, and the periods add up to the totals.
@@ -85,7 +84,8 @@
   U+2029. One is refused inside a line of the terms, and in a note, even if its row is otherwise blank.
 - A period's charge is its exact cost to the nearest cent, with a half going up, whenever those add up
   to the amount owed. Otherwise as few as possible are rounded the other way: those nearest to half
-  a cent. Of periods with the same fraction of a cent, the earlier ones are rounded up.
+  a cent. Of periods with the same fraction of a cent, the earlier ones are rounded up. The
+  statement doesn't remark on that.
 - Unused laytime is shown, but earns the customer nothing.
 - Problems are reported in rounds: the terms' lines, how the terms fit together, the log's rows, and
   then how its events fit together. A line that isn't valid CSV hides the problems below it.

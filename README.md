@@ -150,7 +150,8 @@ back, is only tested.
 
 **Only tested:**
 - Reading the two files, and refusing a bad row or term. That includes finding every row of the log,
-  and working out which days and hours a holiday, time off or office hours line means.
+  refusing a comment after a term, matching a cause whatever its case, and working out which days and
+  hours a holiday, time off or office hours line means.
 - The printed text, apart from the `AMOUNT OWED` line and the figures of the charges. That includes
   the problems, the periods' lines and their reasons, the totals, and the sum under the amount.
 - That each stoppage, holiday and occurrence of time off is listed only once, and how the pieces that
@@ -158,7 +159,7 @@ back, is only tested.
 - That `--charges` puts each charge on its period's line and changes nothing else, and that there's no
   such column without it.
 
-[REVIEWS.md](REVIEWS.md) has the known bugs, and inputs that can give a surprising bill.
+[REVIEWS.md](REVIEWS.md) has inputs that can give a surprising bill.
 
 **How it's tested:**
 - One test makes up stays and compares each whole statement with that of a separate model
@@ -168,5 +169,7 @@ back, is only tested.
   `--charges`.
 - Others drop or repeat rows of those logs, and expect a refusal unless nothing needs the
   row. One more drops all the overtime, and expects a bill that's no higher.
+- Others hide rows in a note, put a comment after each term, change the case of each of Unicode's
+  letters in a cause, and find holidays where the clocks skip or repeat a midnight or a whole day.
 - A script runs the built program on nearly 100,000 stoppages and 50,000 spells of overtime, and
   checks over 90,000 charges.

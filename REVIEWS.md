@@ -1,4 +1,6 @@
 # Reviews
+All three bugs below have been fixed, and the inputs in questions 5, 9 and 10 are now refused. The
+owner has decided that the other questions stand as built.
 
 ## 2027-01-06: the program at 139beb0
 Two small bugs, both on rare input. No wrong answer was found for an ordinary, correct log and terms.
