@@ -43,8 +43,8 @@ and optionally `cause` and `note`. Rows may be in any order.
 ## The terms
 Lines of `name = value`, such as [example/terms.txt](example/terms.txt). A line that starts with `#`
 is a comment. A comment needs a line of its own: a term is refused if it has a `#` that isn't directly
-followed by a digit, as it is in `crane #2`. The first five terms are required, and the last six may
-be repeated.
+followed by a digit. So `crane #2` is a fair name. The first five terms are required, and the last six
+may be repeated.
 
 | Name | Value |
 |-|-|
