@@ -69,6 +69,7 @@ accepts other names for weather, such as `regen` or `heat`, which then stop the 
 - **Case** doesn't matter in a cause, in either file, though ß isn't SS. Wherever case doesn't matter,
   I, i, İ and ı are one letter, so the terms can't list two causes that differ only in those. The
   statement prints a cause as the terms spell it, in lower case: I and İ become `i`, and `ı` stays.
+- **Accents** do matter, even where capitals usually drop them, so `βλάβη` and `ΒΛΑΒΗ` are two causes.
 - **Times** in time off and office hours are HH:MM on the port's clocks, and `24:00` ends its day. If
   the clocks repeat a time, it's the first, and if they skip it, it's the change itself. Daily and
   weekly time off ends when its end time next comes. But weekly time off that names the same day twice
