@@ -139,6 +139,11 @@ test "a file that can't be read, or a wrong command line, exits with 2" with sce
   with_files(example_log, example_terms, () => {
     expect run_command("log.csv x")
       == CommandResult { exit_code: 2, stderr: "demurrage: \"x\": no such file or folder\n" }
+    expect run_command("missing.csv terms.txt") == CommandResult {
+      exit_code: 2,
+      stderr: "demurrage: \"missing.csv\": no such file or folder\n",
+    }
+
     expect run_command("log.csv").exit_code == 2
     expect run_command("--help").stdout.contains("usage")
   })
@@ -379,6 +384,10 @@ test "prints each case's statement" with scenarios {
     "sunday_afternoon",
     "clocks_back_over_midnight",
     "turkish_causes",
+    "rain_in_a_breakdown",
+    "clock_never_starts",
+    "stoppages_past_the_stay",
+    "overtime_at_easter",
   )
   with_files(case_file("{name}.csv"), case_file("{name}.terms"), () => {
     expect run_command("log.csv terms.txt")
@@ -457,8 +466,15 @@ test "the heading shows office hours and then overtime" {
 }
 
 test "prints each case's charges, wherever the option comes" with scenarios {
-  name =
-    each("rain_on_demurrage", "hourly_overtime", "no_demurrage", "rounded", "zero_rate", "millions")
+  name = each(
+    "rain_on_demurrage",
+    "hourly_overtime",
+    "no_demurrage",
+    "rounded",
+    "zero_rate",
+    "millions",
+    "equal_periods",
+  )
   with_files(case_file("{name}.csv"), case_file("{name}.terms"), () => {
     expected = CommandResult { stdout: case_file("{name}.charges") }
     expect run_command("--charges log.csv terms.txt") == expected
@@ -658,5 +674,21 @@ test "a name that isn't known is reported once, as its file spells it" with scen
     result = run_command("log.csv terms.txt")
     expect result.exit_code == 1 and result.stderr.lines().size == 2
     expect result.stderr.starts_with(problem)
+  })
+}
+
+test "a cause in capitals that drop its accent is another cause" with scenarios {
+  charter = monday_terms + "excused throughout = βλάβη"
+  with_files(monday_stopped_by("ΒΛΑΒΗ", "ΒΛΑΒΗ"), charter, () => {
+    expect run_command("log.csv terms.txt") == refusal(
+      "log.csv:3: the terms don't list 'βλαβη' as excused in laytime, excused throughout or not excused"
+    )
+  })
+}
+
+test "a stoppage that never ends isn't taken to last until departure" with scenarios {
+  with_files(monday_log("2026-03-02 12:00,stoppage began,breakdown,\n"), monday_terms, () => {
+    expect run_command("log.csv terms.txt")
+      == refusal("log.csv:3: 'breakdown' begins here, but never ends")
   })
 }
