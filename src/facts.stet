@@ -27,16 +27,16 @@ pub fn establish(entries: [Entry], terms: Terms) -> Facts {
   claim if succeeds { holds_milestones(result.milestones, entries) }
   claim if succeeds { has_logged_times(result, entries, terms) }
   claim if succeeds { result.stay.allowance == terms.allowance }
-  claim if succeeds { closed_times(terms, result.stay.span()) returns _ }
+  claim if succeeds { holidays_and_time_off(terms, result.stay.span()) returns _ }
   claim if succeeds {
-    has_notice_in_effect(result, terms, closed_times(terms, result.stay.span()))
+    has_notice_in_effect(result, terms, holidays_and_time_off(terms, result.stay.span()))
   }
 
   claim if succeeds {
-    closed = closed_times(terms, result.stay.span())
+    scheduled = holidays_and_time_off(terms, result.stay.span())
     any listed: List<Stoppage> {
       has_logged_stoppages(result.stay, entries, terms, listed)
-        and stand_for(listed, closed, result.stay.span(), entries, terms)
+        and lists_holidays_and_time_off(listed, scheduled, result.stay.span(), entries, terms)
     }
   }
 
@@ -50,9 +50,9 @@ pub fn establish(entries: [Entry], terms: Terms) -> Facts {
 
   (arrived, departed) = (time_of(:arrived, milestones), time_of(:departed, milestones))
   in_port = Span { from: arrived, to: departed }
-  closed = closed_times(terms, in_port)
+  scheduled = holidays_and_time_off(terms, in_port)
   notice_took_effect = if milestones.get(:notice_given) is some(notice) {
-    takes_effect(Span { from: notice.time, to: departed }, terms, closed)
+    takes_effect(Span { from: notice.time, to: departed }, terms, scheduled)
   } else {
     none
   }
@@ -79,14 +79,19 @@ pub fn establish(entries: [Entry], terms: Terms) -> Facts {
     clock_starts = min(clock_starts, since + trigger.delay)
   }
 
-  spec uncut = closed
-  listed = if terms.overtime == :counts { overtime.cut(closed, spells, in_port) } else { closed }
+  spec uncut = scheduled
+  listed = if terms.overtime == :counts {
+    overtime.cut(scheduled, spells, in_port)
+  } else {
+    scheduled
+  }
+
   prove every minute: Int {
     minutes.is_in_any(spells, minute)
       == is_in_a_pair(overtime_starts(entries), overtime_ends(entries), minute)
   }
 
-  prove stand_for(listed, uncut, in_port, entries, terms)
+  prove lists_holidays_and_time_off(listed, uncut, in_port, entries, terms)
   spec added = listed
   stoppages.append(listed)
   stoppages.sort_by(stoppage => (stoppage.from, stoppage.cause[..]))
@@ -106,8 +111,8 @@ pub fn establish(entries: [Entry], terms: Terms) -> Facts {
   Facts { milestones, notice_took_effect, stay }
 }
 
-// Returns the holidays and the time off that overlap the stay, each of them whole.
-pub fn closed_times(terms: Terms, stay: Span) -> List<Stoppage> {
+// Returns the scheduled stoppages that overlap the stay, each of them whole.
+pub fn holidays_and_time_off(terms: Terms, stay: Span) -> List<Stoppage> {
   claim every stoppage in result { stoppage.excuse is :in_laytime }
   claim every day: Span {
     if terms.holidays.includes(day, terms.port_zone) and day.overlaps(stay) {
@@ -125,12 +130,12 @@ pub fn closed_times(terms: Terms, stay: Span) -> List<Stoppage> {
 }
 
 // Returns when notice takes effect, given the time from when it was given until departure.
-fn takes_effect(waiting: Span, terms: Terms, closed: [Stoppage]) -> Minute? {
-  claim is_effect_of_notice(result, waiting, terms, closed)
+fn takes_effect(waiting: Span, terms: Terms, scheduled: [Stoppage]) -> Minute? {
+  claim is_effect_of_notice(result, waiting, terms, scheduled)
 
   if not terms.office_hours.are_given() { return waiting.from }
   openings = terms.office_hours.during(waiting, terms.port_zone)
-  office_hours.first_open_minute(waiting, openings, closed)
+  office_hours.first_open_minute(waiting, openings, scheduled)
 }
 
 fn time_of(milestone: Milestone, milestones: Map<Milestone, Entry>) -> Minute {

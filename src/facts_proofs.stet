@@ -27,13 +27,13 @@ pub proof fn minutes_are_excused_as_logged(
   excuse: Excuse,
 ) {
   claim if establish(entries, terms) returns facts
-      and closed_times(terms, facts.stay.span()) returns closed
+      and holidays_and_time_off(terms, facts.stay.span()) returns scheduled
       and (terms.overtime != :counts or facts.stay.arrived <= minute < facts.stay.departed) {
     laytime.is_covered(facts.stay, minute, excuse)
       == ((any cause: Text {
         terms.excuses.get(cause) == excuse and is_under_way(entries, cause, minute)
       })
-        or (office_hours.is_closed(closed, minute)
+        or (laytime.any_in_force(scheduled, minute)
           and excuse
             == if is_counted_overtime(entries, terms, minute) {
               Excuse.not_excused
@@ -60,12 +60,12 @@ pub proof fn minutes_are_excused_as_logged(
   }
 
   prove if establish(entries, terms) returns facts
-      and closed_times(terms, facts.stay.span()) returns closed
+      and holidays_and_time_off(terms, facts.stay.span()) returns scheduled
       and (terms.overtime != :counts or facts.stay.arrived <= minute < facts.stay.departed) {
     every listed: List<Stoppage> {
-      if stand_for(listed, closed, facts.stay.span(), entries, terms) {
+      if lists_holidays_and_time_off(listed, scheduled, facts.stay.span(), entries, terms) {
         laytime.covers(listed, minute, excuse)
-          == (office_hours.is_closed(closed, minute)
+          == (laytime.any_in_force(scheduled, minute)
             and excuse
               == if is_counted_overtime(entries, terms, minute) {
                 Excuse.not_excused
@@ -88,9 +88,9 @@ pub proof fn no_holiday_is_lost(entries: [Entry], terms: Terms, day: Span, minut
   }
 
   if establish(entries, terms) returns facts
-      and closed_times(terms, facts.stay.span()) returns closed
+      and holidays_and_time_off(terms, facts.stay.span()) returns scheduled
       and facts.stay.arrived <= minute < facts.stay.departed {
-    prove any stoppage in closed { stoppage.span() == day }
+    prove any stoppage in scheduled { stoppage.span() == day }
     minutes_are_excused_as_logged(entries, terms, minute, :in_laytime)
   }
 }

@@ -101,14 +101,15 @@ pub spec fn is_first_start(
     })
 }
 
-// `closed` has the holidays and the time off whole, so it makes no difference if they were worked.
-pub spec fn has_notice_in_effect(facts: Facts, terms: Terms, closed: [Stoppage]) -> Bool {
+// `scheduled` has the holidays and the time off whole, so it makes no difference if they were
+// worked.
+pub spec fn has_notice_in_effect(facts: Facts, terms: Terms, scheduled: [Stoppage]) -> Bool {
   if facts.milestones.get(:notice_given) is some(notice) {
     is_effect_of_notice(
       facts.notice_took_effect,
       Span { from: notice.time, to: facts.stay.departed },
       terms,
-      closed,
+      scheduled,
     )
   } else {
     facts.notice_took_effect is none
@@ -120,19 +121,19 @@ pub spec fn is_effect_of_notice(
   effect: Minute?,
   waiting: Span,
   terms: Terms,
-  closed: [Stoppage],
+  scheduled: [Stoppage],
 ) -> Bool {
   if not terms.office_hours.are_given() { return effect == waiting.from }
   (if effect is some(minute) {
-    waiting.from <= minute < waiting.to and accepts_notice(terms, closed, minute)
+    waiting.from <= minute < waiting.to and accepts_notice(terms, scheduled, minute)
   })
     and every earlier in waiting.from..(effect else waiting.to) {
-      not accepts_notice(terms, closed, earlier)
+      not accepts_notice(terms, scheduled, earlier)
     }
 }
 
-pub spec fn accepts_notice(terms: Terms, closed: [Stoppage], minute: Int) -> Bool {
-  not office_hours.is_closed(closed, minute) and any opening: Span {
+pub spec fn accepts_notice(terms: Terms, scheduled: [Stoppage], minute: Int) -> Bool {
+  not laytime.any_in_force(scheduled, minute) and any opening: Span {
     terms.office_hours.includes(opening, terms.port_zone) and opening.from <= minute < opening.to
   }
 }
@@ -239,22 +240,22 @@ pub spec fn has_logged_stoppages(
 
 // Holidays and time off are listed whole, unless overtime counts. Their pieces then cover the same
 // minutes of the stay, and only the worked ones aren't excused.
-pub spec fn stand_for(
+pub spec fn lists_holidays_and_time_off(
   listed: [Stoppage],
-  closed: [Stoppage],
+  scheduled: [Stoppage],
   stay: Span,
   entries: [Entry],
   terms: Terms,
 ) -> Bool {
-  if terms.overtime != :counts { return listed == closed }
+  if terms.overtime != :counts { return listed == scheduled }
   (every piece in listed {
-    piece.span().overlaps(stay) and any whole in closed { overtime.is_part_of(piece, whole) }
+    piece.span().overlaps(stay) and any whole in scheduled { overtime.is_part_of(piece, whole) }
   })
     and every minute in stay.from..stay.to {
       is_worked = is_in_a_pair(overtime_starts(entries), overtime_ends(entries), minute)
       every excuse: Excuse {
         laytime.covers(listed, minute, excuse)
-          == (office_hours.is_closed(closed, minute)
+          == (laytime.any_in_force(scheduled, minute)
             and excuse == if is_worked { Excuse.not_excused } else { Excuse.in_laytime })
       }
     }

@@ -6,7 +6,9 @@ import ./minutes { Minute, Minutes, Span }
 // When the charter lets a stoppage stop the clock.
 pub type Excuse = not_excused | in_laytime | throughout
 
-// A stoppage or a holiday. Like a period, it includes the minute `from` but not the minute `to`.
+// A stretch of time that the charter may excuse. It's either logged, or scheduled by the terms as a
+// holiday or time off. Overtime cuts a scheduled one into pieces, worked and not, and each of those
+// is a Stoppage too. Like a period, it includes the minute `from` but not the minute `to`.
 pub data Stoppage { from: Minute, to: Minute, cause: Text, excuse: Excuse }
 
 // The stoppages may be in any order, overlap, and reach outside the stay.
@@ -72,6 +74,11 @@ pub spec fn covers(stoppages: [Stoppage], minute: Int, excuse: Excuse) -> Bool {
   any stoppage in stoppages {
     stoppage.excuse == excuse and stoppage.from <= minute < stoppage.to
   }
+}
+
+// Holds if the minute is in one of the stoppages, whatever its excuse.
+pub spec fn any_in_force(stoppages: [Stoppage], minute: Int) -> Bool {
+  any stoppage in stoppages { stoppage.from <= minute < stoppage.to }
 }
 
 // The charter's rule for one minute, given how many were counted before it.

@@ -2,7 +2,7 @@
 import zone { Zone }
 import ./hours { Hours, Weekday }
 import ./input
-import ./laytime { Stoppage }
+import ./laytime { Stoppage, any_in_force }
 import ./minutes { Minute, Span, is_in_any }
 
 pub table BadOfficeHours | message: Str {
@@ -73,34 +73,33 @@ pub fn OfficeHours.during(self, time: Span, port_zone: Zone) -> List<Span> {
   openings
 }
 
-pub spec fn is_closed(closed: [Stoppage], minute: Int) -> Bool {
-  any closure in closed { closure.from <= minute < closure.to }
-}
-
-// Returns the first minute of this time that's in an opening, and in no holiday or time off.
-pub fn first_open_minute(time: Span, openings: [Span], closed: [Stoppage]) -> Minute? {
+// Returns the first minute of this time that's in an opening, and in none of the scheduled
+// stoppages, which are the holidays and time off.
+pub fn first_open_minute(time: Span, openings: [Span], scheduled: [Stoppage]) -> Minute? {
   claim if result is some(first) {
-    time.from <= first < time.to and is_in_any(openings, first) and not is_closed(closed, first)
+    time.from <= first < time.to
+      and is_in_any(openings, first)
+      and not any_in_force(scheduled, first)
   }
 
   claim every earlier in time.from..(result else time.to) {
-    not is_in_any(openings, earlier) or is_closed(closed, earlier)
+    not is_in_any(openings, earlier) or any_in_force(scheduled, earlier)
   }
 
-  closures = closed.sorted_by(closure => closure.from)
+  by_start = scheduled.sorted_by(stoppage => stoppage.from)
   var minute = time.from, passed = 0
   in_order = openings.sorted_by(opening => opening.from)
   for at, opening in in_order {
     minute = max(minute, opening.from)
-    while passed < closures.size and closures[passed].from <= minute {
-      invariant time.from <= minute and opening.from <= minute and 0 <= passed <= closures.size
-      invariant every i in 0..passed { closures[i].to <= minute }
+    while passed < by_start.size and by_start[passed].from <= minute {
+      invariant time.from <= minute and opening.from <= minute and 0 <= passed <= by_start.size
+      invariant every i in 0..passed { by_start[i].to <= minute }
       invariant every i in 0..at { min(in_order[i].to, time.to) <= minute }
       invariant every earlier in time.from..min(minute, time.to) {
-        not is_in_any(in_order, earlier) or is_closed(closures, earlier)
+        not is_in_any(in_order, earlier) or any_in_force(by_start, earlier)
       }
 
-      minute = max(minute, closures[passed].to)
+      minute = max(minute, by_start[passed].to)
       passed += 1
     }
 

@@ -20,30 +20,30 @@ pub spec fn is_part_of(piece: Stoppage, whole: Stoppage) -> Bool {
 
 // Cuts each holiday or time off wherever overtime begins or ends inside it, and returns the pieces
 // that overlap the stay.
-pub fn cut(closed: [Stoppage], spells: [Span], stay: Span) -> List<Stoppage> {
+pub fn cut(scheduled: [Stoppage], spells: [Span], stay: Span) -> List<Stoppage> {
   proved require are_in_turn(spells)
-  proved require every whole in closed { whole.excuse is :in_laytime }
+  proved require every whole in scheduled { whole.excuse is :in_laytime }
 
   // The pieces cover the same minutes of the stay, and only the worked ones lose their excuse.
   claim every minute in stay.from..stay.to {
     every excuse: Excuse {
       covers(result, minute, excuse)
-        == (covers(closed, minute, :in_laytime) and excuse == excuse_at(spells, minute))
+        == (covers(scheduled, minute, :in_laytime) and excuse == excuse_at(spells, minute))
     }
   }
 
   claim every piece in result {
-    piece.span().overlaps(stay) and any whole in closed { is_part_of(piece, whole) }
+    piece.span().overlaps(stay) and any whole in scheduled { is_part_of(piece, whole) }
   }
 
   worked = spells.filter(spell => spell.from < spell.to)
   prove every minute: Int { is_in_any(worked, minute) == is_in_any(spells, minute) }
   var pieces = List<Stoppage>()
-  for at, whole in closed {
+  for at, whole in scheduled {
     invariant every minute: Int {
       every excuse: Excuse {
         covers(pieces, minute, excuse)
-          == (covers(closed[..at], minute, :in_laytime) and excuse == excuse_at(worked, minute))
+          == (covers(scheduled[..at], minute, :in_laytime) and excuse == excuse_at(worked, minute))
       }
     }
 
