@@ -40,75 +40,61 @@ pub fn establish(entries: [Entry], terms: Terms) -> Facts {
     }
   }
 
-  var problems = List<Problem>()
-  milestones = find_milestones(entries, edit problems)
-  check_present(milestones, entries, terms, edit problems)
-  check_order(milestones, edit problems)
-  var stoppages = find_stoppages(entries, terms, edit problems)
-  spells = find_overtime(entries, milestones, terms, edit problems)
-  input.reject_if_any(problems)
-
-  (arrived, departed) = (time_of(:arrived, milestones), time_of(:departed, milestones))
-  in_port = Span { from: arrived, to: departed }
+  log = check(entries, terms)
+  in_port = Span { from: log.time_of(:arrived), to: log.time_of(:departed) }
   scheduled = holidays_and_time_off(terms, in_port)
-  notice_took_effect = if milestones.get(:notice_given) is some(notice) {
-    takes_effect(Span { from: notice.time, to: departed }, terms, scheduled)
+  notice_took_effect = if log.milestones.get(:notice_given) is some(notice) {
+    takes_effect(Span { from: notice.time, to: in_port.to }, terms, scheduled)
   } else {
     none
   }
 
-  // A notice period may outlast the work, and then the clock never runs.
-  clock_stops = time_of(terms.clock_stops, milestones)
-  var clock_starts = clock_stops
-  for at, trigger in terms.clock_starts {
-    invariant arrived <= clock_starts <= clock_stops
-    invariant is_first_start(
-      clock_starts,
-      clock_stops,
-      terms.clock_starts[..at],
-      entries,
-      notice_took_effect,
-    )
-
-    since = if trigger.milestone is :notice_given {
-      notice_took_effect else continue
-    } else {
-      time_of(trigger.milestone, milestones)
-    }
-
-    clock_starts = min(clock_starts, since + trigger.delay)
-  }
-
-  spec uncut = scheduled
-  listed = if terms.overtime == :counts {
-    overtime.cut(scheduled, spells, in_port)
-  } else {
-    scheduled
-  }
-
-  prove every minute: Int {
-    minutes.is_in_any(spells, minute)
-      == is_in_a_pair(overtime_starts(entries), overtime_ends(entries), minute)
-  }
-
-  prove lists_holidays_and_time_off(listed, uncut, in_port, entries, terms)
-  spec added = listed
-  stoppages.append(listed)
-  stoppages.sort_by(stoppage => (stoppage.from, stoppage.cause[..]))
+  clock_starts = find_clock_start(log, terms, notice_took_effect)
+  clock_stops = log.time_of(terms.clock_stops)
+  listed = apply_overtime(scheduled, in_port, log, terms)
 
   // A Stay's times are checked as it's made, and this shows that no accepted log can fail there.
-  prove arrived <= clock_starts <= clock_stops <= departed
+  prove in_port.from <= clock_starts <= clock_stops <= in_port.to
   stay = Stay {
-    arrived,
+    arrived: in_port.from,
     clock_starts,
     clock_stops,
-    departed,
+    departed: in_port.to,
     allowance: terms.allowance,
-    stoppages,
+    stoppages: in_printed_order(take log.stoppages, listed),
   }
 
-  prove has_logged_stoppages(stay, entries, terms, added)
-  Facts { milestones, notice_took_effect, stay }
+  prove every cause: Text { leaves_none_out(stay.stoppages, entries, terms, cause) }
+  Facts { milestones: log.milestones, notice_took_effect, stay }
+}
+
+// What a log says, once it's known to be complete and consistent.
+pub data CheckedLog {
+  entries: [Entry],  // the rows that the rest was found in
+  milestones: Map<Milestone, Entry>,
+  stoppages: List<Stoppage>,
+  overtime: List<Span>,  // each spell, in order
+}
+
+// Fails with all that's missing or contradictory. The entries may be in any order.
+pub fn check(entries: [Entry], terms: Terms) -> CheckedLog {
+  claim succeeds
+    == (milestones_agree(entries, terms)
+      and stoppages_agree(entries, terms)
+      and overtime_agrees(entries, terms))
+  claim if succeeds { result.entries == entries }
+  claim if succeeds { holds_milestones(result.milestones, entries) }
+  claim if succeeds { holds_stoppages(result.stoppages, entries, terms) }
+  claim if succeeds { holds_overtime(result.overtime, entries) }
+
+  var problems = List<Problem>()
+  milestones = find_milestones(entries, edit problems)
+  check_present(milestones, entries, terms, edit problems)
+  check_order(milestones, edit problems)
+  stoppages = find_stoppages(entries, terms, edit problems)
+  spells = find_overtime(entries, milestones, terms, edit problems)
+  input.reject_if_any(problems)
+  CheckedLog { entries, milestones, stoppages, overtime: spells }
 }
 
 // Returns the scheduled stoppages that overlap the stay, each of them whole.
@@ -138,10 +124,74 @@ fn takes_effect(waiting: Span, terms: Terms, scheduled: [Stoppage]) -> Minute? {
   office_hours.first_open_minute(waiting, openings, scheduled)
 }
 
-fn time_of(milestone: Milestone, milestones: Map<Milestone, Entry>) -> Minute {
-  proved require milestones.has(milestone)
+// Returns the first of the terms' starts. If a delay outlasts the work, that's when the clock
+// stops, so it never runs.
+fn find_clock_start(log: CheckedLog, terms: Terms, notice_took_effect: Minute?) -> Minute {
+  proved require holds_milestones(log.milestones, log.entries)
+  proved require log.milestones.has(terms.clock_stops)
+  proved require every trigger in terms.clock_starts { log.milestones.has(trigger.milestone) }
+  spec stops = log.milestones[terms.clock_stops].time
+  claim result <= stops
+  claim is_first_start(result, stops, terms.clock_starts, log.entries, notice_took_effect)
 
-  milestones.get(milestone)?.time else panic("a log without a needed milestone is rejected")
+  var first = log.time_of(terms.clock_stops)
+  for at, trigger in terms.clock_starts {
+    invariant first <= stops
+    invariant is_first_start(
+      first,
+      stops,
+      terms.clock_starts[..at],
+      log.entries,
+      notice_took_effect,
+    )
+
+    since = if trigger.milestone is :notice_given {
+      notice_took_effect else continue
+    } else {
+      log.time_of(trigger.milestone)
+    }
+
+    first = min(first, since + trigger.delay)
+  }
+
+  first
+}
+
+// Returns the holidays and time off as they're listed: whole, or in pieces if overtime counts.
+fn apply_overtime(
+  take scheduled: List<Stoppage>,
+  stay: Span,
+  log: CheckedLog,
+  terms: Terms,
+) -> List<Stoppage> {
+  proved require overtime_agrees(log.entries, terms) and holds_overtime(log.overtime, log.entries)
+  proved require every whole in scheduled { whole.excuse is :in_laytime }
+  claim lists_holidays_and_time_off(result, old scheduled, stay, log.entries, terms)
+
+  if terms.overtime != :counts { return scheduled }
+  prove every minute: Int {
+    minutes.is_in_any(log.overtime, minute)
+      == is_in_a_pair(overtime_starts(log.entries), overtime_ends(log.entries), minute)
+  }
+
+  overtime.cut(scheduled, log.overtime, stay)
+}
+
+fn in_printed_order(take logged: List<Stoppage>, take scheduled: List<Stoppage>) -> List<Stoppage> {
+  claim every stoppage in result { (old logged).has(stoppage) or (old scheduled).has(stoppage) }
+  claim every stoppage in old logged { result.has(stoppage) }
+  claim every stoppage in old scheduled { result.has(stoppage) }
+
+  var stoppages = logged
+  stoppages.append(scheduled)
+  stoppages.sort_by(stoppage => (stoppage.from, stoppage.cause[..]))
+  stoppages
+}
+
+pub fn CheckedLog.time_of(self, milestone: Milestone) -> Minute {
+  proved require @milestones.has(milestone)
+
+  @milestones.get(milestone)?.time else panic("a log without a needed milestone is rejected")
 }
 
 fn find_milestones(entries: [Entry], edit problems: List<Problem>) -> Map<Milestone, Entry> {
@@ -252,10 +302,7 @@ fn group_by_cause(entries: [Entry]) -> Map<Text, CauseEntries> {
 
 fn find_stoppages(entries: [Entry], terms: Terms, edit problems: List<Problem>) -> List<Stoppage> {
   claim problems.is_empty() == ((old problems).is_empty() and stoppages_agree(entries, terms))
-  claim if problems.is_empty() {
-    (every stoppage in result { is_logged(stoppage, entries, terms) })
-      and every cause: Text { leaves_none_out(result, entries, terms, cause) }
-  }
+  claim if problems.is_empty() { holds_stoppages(result, entries, terms) }
 
   sorted = entries.sorted_by(entry => entry.time)
   proof stable_sorts_agree(sorted, in_time_order(entries), entries, (a, b) => a.time < b.time)
@@ -336,14 +383,7 @@ fn find_overtime(
 ) -> List<Span> {
   proved require if problems.is_empty() { holds_milestones(milestones, entries) }
   claim problems.is_empty() == ((old problems).is_empty() and overtime_agrees(entries, terms))
-  claim if problems.is_empty() {
-    overtime.are_in_turn(result)
-      and result.size == overtime_starts(entries).size
-      and every n, spell in result {
-        spell.from == overtime_starts(entries)[n].time
-          and spell.to == overtime_ends(entries)[n].time
-      }
-  }
+  claim if problems.is_empty() { holds_overtime(result, entries) }
 
   first = entries.first_where(entry => entry.is_overtime()) else return []
   if terms.overtime is none {

@@ -226,6 +226,21 @@ pub spec fn leaves_none_out(
   }
 }
 
+// The list has each of the log's stoppages, and nothing else.
+pub spec fn holds_stoppages(stoppages: [Stoppage], entries: [Entry], terms: Terms) -> Bool {
+  (every stoppage in stoppages { is_logged(stoppage, entries, terms) })
+    and every cause: Text { leaves_none_out(stoppages, entries, terms, cause) }
+}
+
+// The list has each of the log's spells of overtime, in order, and nothing else.
+pub spec fn holds_overtime(spells: [Span], entries: [Entry]) -> Bool {
+  overtime.are_in_turn(spells)
+    and spells.size == overtime_starts(entries).size
+    and every n, spell in spells {
+      spell.from == overtime_starts(entries)[n].time and spell.to == overtime_ends(entries)[n].time
+    }
+}
+
 // The stay has the log's stoppages and what's listed for holidays and time off, and nothing else.
 pub spec fn has_logged_stoppages(
   stay: Stay,
