@@ -91,8 +91,9 @@ pub fn check(entries: [Entry], terms: Terms) -> CheckedLog {
   milestones = find_milestones(entries, edit problems)
   check_present(milestones, entries, terms, edit problems)
   check_order(milestones, edit problems)
-  stoppages = find_stoppages(entries, terms, edit problems)
-  spells = find_overtime(entries, milestones, terms, edit problems)
+  sorted = SortedLog.new(entries)
+  stoppages = find_stoppages(sorted, terms, edit problems)
+  spells = find_overtime(sorted, milestones, terms, edit problems)
   input.reject_if_any(problems)
   CheckedLog { entries, milestones, stoppages, overtime: spells }
 }
@@ -192,6 +193,18 @@ pub fn CheckedLog.time_of(self, milestone: Milestone) -> Minute {
   proved require @milestones.has(milestone)
 
   @milestones.get(milestone)?.time else panic("a log without a needed milestone is rejected")
+}
+
+// The entries in the file's order, and again in order of time.
+type SortedLog { entries: [Entry], by_time: List<Entry> }
+  claim @by_time == in_time_order(@entries)
+
+fn SortedLog.new(entries: [Entry]) -> SortedLog {
+  claim result.entries == entries
+
+  by_time = entries.sorted_by(entry => entry.time)
+  proof stable_sorts_agree(by_time, in_time_order(entries), entries, (a, b) => a.time < b.time)
+  SortedLog { entries, by_time }
 }
 
 fn find_milestones(entries: [Entry], edit problems: List<Problem>) -> Map<Milestone, Entry> {
@@ -300,25 +313,23 @@ fn group_by_cause(entries: [Entry]) -> Map<Text, CauseEntries> {
   by_cause
 }
 
-fn find_stoppages(entries: [Entry], terms: Terms, edit problems: List<Problem>) -> List<Stoppage> {
-  claim problems.is_empty() == ((old problems).is_empty() and stoppages_agree(entries, terms))
-  claim if problems.is_empty() { holds_stoppages(result, entries, terms) }
+fn find_stoppages(log: SortedLog, terms: Terms, edit problems: List<Problem>) -> List<Stoppage> {
+  claim problems.is_empty() == ((old problems).is_empty() and stoppages_agree(log.entries, terms))
+  claim if problems.is_empty() { holds_stoppages(result, log.entries, terms) }
 
-  sorted = entries.sorted_by(entry => entry.time)
-  proof stable_sorts_agree(sorted, in_time_order(entries), entries, (a, b) => a.time < b.time)
-  by_cause = group_by_cause(sorted)
+  by_cause = group_by_cause(log.by_time)
   var stoppages = List<Stoppage>()
   for cause, logged in by_cause {
     invariant problems.is_empty()
       == ((old problems).is_empty()
-        and every done, _ in by_cause { _rest.has(done) or cause_agrees(entries, terms, done) })
+        and every done, _ in by_cause { _rest.has(done) or cause_agrees(log.entries, terms, done) })
     invariant if problems.is_empty() {
-      every stoppage in stoppages { is_logged(stoppage, entries, terms) }
+      every stoppage in stoppages { is_logged(stoppage, log.entries, terms) }
     }
 
     invariant if problems.is_empty() {
       every done, _ in by_cause {
-        _rest.has(done) or leaves_none_out(stoppages, entries, terms, done)
+        _rest.has(done) or leaves_none_out(stoppages, log.entries, terms, done)
       }
     }
 
@@ -326,18 +337,18 @@ fn find_stoppages(entries: [Entry], terms: Terms, edit problems: List<Problem>) 
     found = stoppages_for(cause, logged, terms, edit problems)
     prove if problems.is_empty() {
       every n, stoppage in found {
-        stoppage.cause == cause and is_nth(stoppage, entries, terms, n)
+        stoppage.cause == cause and is_nth(stoppage, log.entries, terms, n)
       }
     }
 
-    prove if problems.is_empty() { found.size == starts_of(entries, cause).size }
+    prove if problems.is_empty() { found.size == starts_of(log.entries, cause).size }
     prove if problems.is_empty() {
       every n in 0..found.size {
-        found[n].cause == cause and is_nth(found[n], entries, terms, n) and found.has(found[n])
+        found[n].cause == cause and is_nth(found[n], log.entries, terms, n) and found.has(found[n])
       }
     }
 
-    prove if problems.is_empty() { leaves_none_out(found, entries, terms, cause) }
+    prove if problems.is_empty() { leaves_none_out(found, log.entries, terms, cause) }
     stoppages.append(found)
   }
 
@@ -376,28 +387,26 @@ fn stoppages_for(
 
 // Returns each spell of overtime, in order.
 fn find_overtime(
-  entries: [Entry],
+  log: SortedLog,
   milestones: Map<Milestone, Entry>,
   terms: Terms,
   edit problems: List<Problem>,
 ) -> List<Span> {
-  proved require if problems.is_empty() { holds_milestones(milestones, entries) }
-  claim problems.is_empty() == ((old problems).is_empty() and overtime_agrees(entries, terms))
-  claim if problems.is_empty() { holds_overtime(result, entries) }
+  proved require if problems.is_empty() { holds_milestones(milestones, log.entries) }
+  claim problems.is_empty() == ((old problems).is_empty() and overtime_agrees(log.entries, terms))
+  claim if problems.is_empty() { holds_overtime(result, log.entries) }
 
-  first = entries.first_where(entry => entry.is_overtime()) else return []
+  first = log.entries.first_where(entry => entry.is_overtime()) else return []
   if terms.overtime is none {
     message = "the log has overtime, so the terms need 'overtime = excused' or 'overtime = counts'"
     problems.push(problem_at(first, message))
   }
 
-  check_within_work(entries, milestones, edit problems)
+  check_within_work(log.entries, milestones, edit problems)
 
-  sorted = entries.sorted_by(entry => entry.time)
-  proof stable_sorts_agree(sorted, in_time_order(entries), entries, (a, b) => a.time < b.time)
-  starts = sorted.filter(entry => entry.event == :overtime_began)
-  ends = sorted.filter(entry => entry.event == :overtime_ended)
-  prove starts == overtime_starts(entries) and ends == overtime_ends(entries)
+  starts = log.by_time.filter(entry => entry.event == :overtime_began)
+  ends = log.by_time.filter(entry => entry.event == :overtime_ended)
+  prove starts == overtime_starts(log.entries) and ends == overtime_ends(log.entries)
   prove every j in 0..starts.size {
     every i in 0..j { starts[i].time <= starts[j].time }
   }
