@@ -43,15 +43,18 @@ pub proof fn minutes_are_excused_as_logged(
   }
 
   prove every cause: Text {
-    if cause_agrees(entries, terms, cause) {
-      is_under_way(entries, cause, minute)
-        == is_in_a_pair(starts_of(entries, cause), ends_of(entries, cause), minute)
+    if consistency.cause_agrees(entries, terms, cause) {
+      is_under_way(entries, cause, minute) == is_in_a_pair(
+        consistency.starts_of(entries, cause),
+        consistency.ends_of(entries, cause),
+        minute,
+      )
     }
   } by {
     under_way_in_a_pair(entries, :began(cause), :ended(cause), minute)
   }
 
-  prove if overtime_agrees(entries, terms) {
+  prove if consistency.overtime_agrees(entries, terms) {
     is_counted_overtime(entries, terms, minute)
       == (terms.overtime == :counts
         and is_in_a_pair(overtime_starts(entries), overtime_ends(entries), minute))
@@ -137,10 +140,10 @@ pub proof fn office_hours_never_start_the_clock_earlier(
 }
 
 proof fn under_way_in_a_pair(entries: [Entry], start: Event, end: Event, minute: Int) {
-  spec starts = with_event(in_time_order(entries), start)
-  spec ends = with_event(in_time_order(entries), end)
+  spec starts = consistency.with_event(consistency.in_time_order(entries), start)
+  spec ends = consistency.with_event(consistency.in_time_order(entries), end)
 
-  require take_turns(starts, ends)
+  require consistency.take_turns(starts, ends)
 
   claim (count_until(entries, start, minute) > count_until(entries, end, minute))
     == is_in_a_pair(starts, ends, minute)
@@ -155,7 +158,7 @@ proof fn under_way_in_a_pair(entries: [Entry], start: Event, end: Event, minute:
 
 // The entries that have come by some minute are the first ones in order of time.
 proof fn counts_a_prefix(entries: [Entry], event: Event, minute: Int) {
-  spec listed = with_event(in_time_order(entries), event)
+  spec listed = consistency.with_event(consistency.in_time_order(entries), event)
   claim 0 <= count_until(entries, event, minute) <= listed.size
   claim every n in 0..listed.size {
     (listed[n].time <= minute) == (n < count_until(entries, event, minute))

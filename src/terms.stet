@@ -3,8 +3,8 @@ import tzdata
 import unicode
 import zone { Zone }
 import ./charge { Rate }
+import ./consistency
 import ./event_log { Milestone }
-import ./facts
 import ./holidays { Holidays }
 import ./input { Problem, Rejected, Spellings }
 import ./laytime { Excuse }
@@ -84,7 +84,9 @@ pub fn parse(text: Str) -> Terms {
 
   // The terms never make every stay free by stopping the clock before it can start.
   claim if succeeds {
-    any trigger in result.clock_starts { facts.must_precede(trigger.milestone, result.clock_stops) }
+    any trigger in result.clock_starts {
+      consistency.must_precede(trigger.milestone, result.clock_stops)
+    }
   }
 
   var draft = Draft {}, problems = List<Problem>()
