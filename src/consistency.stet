@@ -2,7 +2,7 @@
 part consistency/milestones, consistency/stoppages, consistency/overtime_spells
 part consistency/pairs, consistency/rules
 
-import ./event_log { Entry, Event, Milestone }
+import ./event_log { Entry, Event, Milestone, must_precede }
 import ./input { Problem }
 import ./laytime { Stoppage }
 import ./minutes { Minute, Span }

@@ -18,6 +18,18 @@ pub fn Milestone.from_label(label: Str) -> Milestone? {
   Milestone.all.first_where(milestone => milestone.label == label)
 }
 
+// Holds if `second` may not be earlier than `first`.
+pub spec fn must_precede(first: Milestone, second: Milestone) -> Bool {
+  match first {
+    :arrived => second is not :arrived
+    :notice_given => second is :work_finished | :departed
+    :berthed => second is :work_started | :work_finished | :departed
+    :work_started => second is :work_finished | :departed
+    :work_finished => second is :departed
+    :departed => false
+  }
+}
+
 // A stoppage's two events hold its cause.
 pub type Event =
   | reached(Milestone)

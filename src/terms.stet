@@ -3,7 +3,6 @@ import tzdata
 import unicode
 import zone { Zone }
 import ./charge { Rate }
-import ./consistency
 import ./event_log { Milestone }
 import ./holidays { Holidays }
 import ./input { Problem, Rejected, Spellings }
@@ -11,6 +10,7 @@ import ./laytime { Excuse }
 import ./minutes { Minutes }
 import ./office_hours { OfficeHours }
 import ./time_off { TimeOff }
+import ./weather { is_weather_or_holiday }
 
 // Such as "6h after notice given".
 pub data Trigger { milestone: Milestone, delay: Minutes }
@@ -85,7 +85,7 @@ pub fn parse(text: Str) -> Terms {
   // The terms never make every stay free by stopping the clock before it can start.
   claim if succeeds {
     any trigger in result.clock_starts {
-      consistency.must_precede(trigger.milestone, result.clock_stops)
+      event_log.must_precede(trigger.milestone, result.clock_stops)
     }
   }
 
@@ -253,23 +253,4 @@ fn Draft.add_causes(edit self, list: Str, excuse: Excuse) {
     _ = @causes.add(written)
     @excuses[cause] = excuse
   }
-}
-
-const weather_and_holiday_words: List<Text> = [
-  "weather", "rain", "downpour", "drizzle", "drizzling", "shower", "precipitation", "snow", "sleet",
-  "hail", "blizzard", "frost", "freezing", "ice", "iced", "icing", "icy", "heatwave", "fog",
-  "foggy", "mist", "visibility", "wind", "gust", "gale", "squall", "swell", "wave", "seas", "storm",
-  "sandstorm", "duststorm", "thunder", "lightning", "hurricane", "typhoon", "cyclone", "tornado",
-  "monsoon", "holiday", "weekend", "saturday", "sunday", "christmas", "easter",
-]
-
-const endings: List<Text> = ["", "s", "y", "ed", "ing", "fall", "falls", "storm", "storms", "bound"]
-const look_alikes: List<Text> = ["winding", "swelling"]
-
-fn is_weather_or_holiday(cause: Str) -> Bool {
-  input.plain_words(input.normalize(cause)).any(word => {
-    not look_alikes.has(word) and weather_and_holiday_words.any(known => {
-      word.strip_prefix(known) is some(ending) and endings.has(ending)
-    })
-  })
 }

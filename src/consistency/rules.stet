@@ -20,18 +20,6 @@ pub spec fn has_overtime(entries: [Entry]) -> Bool {
   any entry in entries { entry.event is :overtime_began | :overtime_ended }
 }
 
-// Holds if `second` may not be earlier than `first`.
-pub spec fn must_precede(first: Milestone, second: Milestone) -> Bool {
-  match first {
-    :arrived => second is not :arrived
-    :notice_given => second is :work_finished | :departed
-    :berthed => second is :work_started | :work_finished | :departed
-    :work_started => second is :work_finished | :departed
-    :work_finished => second is :departed
-    :departed => false
-  }
-}
-
 // No milestone is repeated, missing or out of order.
 pub spec fn milestones_agree(entries: [Entry], terms: Terms) -> Bool {
   has_no_repeats(entries)
