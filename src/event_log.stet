@@ -67,7 +67,7 @@ fn read_rows(
   edit problems: List<Problem>,
 ) {
   var reader = csv.named_reader(text, ',')
-  reader.rename_columns(name => input.normalize(name))
+  reader.rename_columns(name => input.comparison_key(name))
 
   // A column that we ignored, such as a barge's name, might change what a row means.
   if not (reader.names.has("time") and reader.names.has("event"))
@@ -107,7 +107,7 @@ fn parse_row(reader: csv.Reader, port_zone: Zone, edit causes: Spellings) -> Ent
 }
 
 fn parse_event(written_name: Str, cause: Str) -> Event {
-  name = input.normalize(written_name)
+  name = input.comparison_key(written_name)
   if name == "stoppage began" or name == "stoppage ended" {
     if cause.is_empty() { fail Problem { message: "'{name}' needs a cause" } }
     return if name == "stoppage began" { :began(cause) } else { :ended(cause) }
@@ -124,7 +124,7 @@ fn parse_event(written_name: Str, cause: Str) -> Event {
   } else {
     last = event_names.size - 1
     known = "{event_names[..last].join(", ")} or {event_names[last]}"
-    fail Problem { message: "'{input.spelling(written_name)}' isn't an event: use {known}" }
+    fail Problem { message: "'{input.printed_name(written_name)}' isn't an event: use {known}" }
   }
 
   if not cause.is_empty() { fail Problem { message: "only a stoppage has a cause" } }

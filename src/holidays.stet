@@ -14,7 +14,7 @@ pub fn Holidays.new() -> Holidays { Holidays { dated: Map(), weekly: Map() } }
 
 // Adds one such as "2026-12-25 Christmas Day" or "every Sunday". Returns false if it's neither.
 pub fn Holidays.add(edit self, text: Str) -> Bool {
-  if input.normalize(text).strip_prefix("every ") is some(name) {
+  if input.comparison_key(text).strip_prefix("every ") is some(name) {
     weekday = Weekday.from_name(name) else return false
     @weekly[weekday.number] = "holiday ({weekday.title})"
     return true
@@ -24,7 +24,7 @@ pub fn Holidays.add(edit self, text: Str) -> Bool {
   date = Date.parse(first_word) else return false
 
   name = unicode.trim(rest)
-  if not is_only_a_name(input.normalize(name), date) { return false }
+  if not is_only_a_name(input.comparison_key(name), date) { return false }
   @dated[date] = if name.is_empty() { "holiday" } else { "holiday ({name})" }
   true
 }

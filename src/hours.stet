@@ -25,9 +25,9 @@ pub fn parse_time_of_day(text: Str) -> TimeOfDay? {
   TimeOfDay.of(hour * 60 + minute)
 }
 
-// Gives weekdays their capitals back, in a value that has been normalized.
-pub fn spell(value: Str) -> Text {
-  value.words().map(word => Weekday.from_name(word)?.title else word).join(" ")
+// Returns a value's comparison key as it's printed, with its weekdays' capitals back.
+pub fn printed_value(key: Str) -> Text {
+  key.words().map(word => Weekday.from_name(word)?.title else word).join(" ")
 }
 
 pub table Cycle | minutes: Int {

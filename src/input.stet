@@ -14,19 +14,19 @@ pub fn reject_if_any(problems: [Problem]) {
 }
 
 // Returns a name as it's printed: in lower case, with single spaces and one encoding of accents.
-pub fn spelling(name: Str) -> Text {
+pub fn printed_name(name: Str) -> Text {
   lowered = unicode.lower(name.replace("İ", "i").replace("I\u{307}", "i"))
   unicode.words(unicode.nfc(lowered)).join(" ")
 }
 
-expect spelling(" IŞIK \t TAMİRİ arıza ") == "işik tamiri arıza"
+expect printed_name(" IŞIK \t TAMİRİ arıza ") == "işik tamiri arıza"
 
 // Returns the form in which names are compared, so that case, spacing and the encoding of accents
 // don't matter. Unlike in `unicode.name_key`, I, i, İ and ı are one letter, and ß isn't ss.
-pub fn normalize(name: Str) -> Text {
-  spelled = spelling(name)
-  if spelled.is_ascii() { return spelled }
-  folded = unicode.nfd(spelled).split_text("ß").map(part => unicode.fold_full(part)).join("ß")
+pub fn comparison_key(name: Str) -> Text {
+  printed = printed_name(name)
+  if printed.is_ascii() { return printed }
+  folded = unicode.nfd(printed).split_text("ß").map(part => unicode.fold_full(part)).join("ß")
 
   // Other programs write İ in lower case as an i with a dot among its accents.
   var key = "", is_on_i = false
@@ -38,19 +38,19 @@ pub fn normalize(name: Str) -> Text {
   unicode.nfc(key)
 }
 
-expect normalize(" Barge \t BREAKDOWN ") == "barge breakdown"
-expect normalize("STRAẞE") == "straße" and normalize("ŻURAW") == "żuraw"
+expect comparison_key(" Barge \t BREAKDOWN ") == "barge breakdown"
+expect comparison_key("STRAẞE") == "straße" and comparison_key("ŻURAW") == "żuraw"
 
 // Gives each name one spelling, however else it's written later.
 pub type Spellings { by_key: Map<Text, Text> }
 
 pub fn Spellings.new() -> Spellings { Spellings { by_key: Map() } }
 
-pub fn Spellings.has(self, name: Str) -> Bool { @by_key.has(normalize(name)) }
+pub fn Spellings.has(self, name: Str) -> Bool { @by_key.has(comparison_key(name)) }
 
 // Returns the spelling under which the name was first added.
 pub fn Spellings.add(edit self, name: Str) -> Text {
-  @by_key.get_or_insert_by(normalize(name), () => spelling(name))
+  @by_key.get_or_insert_by(comparison_key(name), () => printed_name(name))
 }
 
 // Returns the runs of letters, so that a word is found whatever signs are next to it.

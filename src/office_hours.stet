@@ -21,9 +21,9 @@ pub fn OfficeHours.are_given(self) -> Bool { not @by_value.is_empty() }
 pub fn OfficeHours.describe(self) -> Text { @by_value.keys().join(", ") }
 
 pub fn OfficeHours.add(edit self, text: Str) {
-  value = input.normalize(text)
+  value = input.comparison_key(text)
   parsed = parse(value)
-  @by_value[hours.spell(value)] = parsed
+  @by_value[hours.printed_value(value)] = parsed
 }
 
 fn parse(value: Str) -> List<Hours> {

@@ -128,10 +128,10 @@ fn Draft.read_line(edit self, line: Str, number: Int) {
 
 fn Draft.read_term(edit self, line: Str, number: Int) {
   (written_name, some(rest)) = line.cut('=') else fail Problem { message: "expected name = value" }
-  name = input.normalize(written_name)
+  name = input.comparison_key(written_name)
   term = Term.all.first_where(known => known.label == name) else {
     known = Term.all.map(known => known.label).join(", ")
-    fail Problem { message: "'{input.spelling(written_name)}' isn't a term: use {known}" }
+    fail Problem { message: "'{input.printed_name(written_name)}' isn't a term: use {known}" }
   }
 
   first_line = @first_lines.get_or_insert(term, number)
@@ -164,16 +164,16 @@ fn Draft.set(edit self, term: Term, value: Str) {
     :port_name => @port_name = value
     :time_zone => @port_zone =
       parse_zone(value) else fail expected(value, "a time zone such as Europe/Amsterdam")
-    :allowance => @allowance = minutes.parse_length(input.normalize(value))
+    :allowance => @allowance = minutes.parse_length(input.comparison_key(value))
       else fail expected(value, "a length such as 36h or 1d 12h 30m")
     :rate => @rate = Rate.parse(value)
       else fail expected(value, "a rate such as 2400.00 EUR per day or 95 USD per hour")
-    :clock_starts => @clock_starts = parse_clock_start(input.normalize(value))
+    :clock_starts => @clock_starts = parse_clock_start(input.comparison_key(value))
       else fail expected(value, "a start such as 'at berthed' or '6h after notice given'")
-    :clock_stops => @clock_stops = parse_clock_stop(input.normalize(value))
+    :clock_stops => @clock_stops = parse_clock_stop(input.comparison_key(value))
       else fail expected(value, "'at work finished' or 'at departed'")
-    :overtime => @overtime =
-      Overtime.from_name(input.normalize(value)) else fail expected(value, "'excused' or 'counts'")
+    :overtime => @overtime = Overtime.from_name(input.comparison_key(value))
+      else fail expected(value, "'excused' or 'counts'")
     :holiday => if not @holidays.add(value) {
       fail expected(value, "one holiday, such as '2026-12-25 Christmas Day' or 'every Sunday'")
     }
@@ -241,7 +241,7 @@ table parse_clock_stop(text: Str) -> Milestone? {
 
 fn Draft.add_causes(edit self, list: Str, excuse: Excuse) {
   for written in list.split(',') {
-    cause = input.spelling(written)
+    cause = input.printed_name(written)
     if cause.is_empty() { fail Problem { message: "the list has an empty cause" } }
     if @causes.has(written) { fail Problem { message: "'{cause}' is listed twice" } }
     if excuse is :throughout and is_weather_or_holiday(cause) {

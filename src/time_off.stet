@@ -20,9 +20,9 @@ pub type TimeOff { by_cause: Map<Text, Hours> }
 pub fn TimeOff.new() -> TimeOff { TimeOff { by_cause: Map() } }
 
 pub fn TimeOff.add(edit self, text: Str) {
-  value = input.normalize(text)
+  value = input.comparison_key(text)
   parsed = parse(value)
-  @by_cause["time off ({hours.spell(value)})"] = parsed
+  @by_cause["time off ({hours.printed_value(value)})"] = parsed
 }
 
 fn parse(value: Str) -> Hours {

@@ -13,7 +13,7 @@ const endings: List<Text> = ["", "s", "y", "ed", "ing", "fall", "falls", "storm"
 const look_alikes: List<Text> = ["winding", "swelling"]
 
 pub fn is_weather_or_holiday(cause: Str) -> Bool {
-  input.plain_words(input.normalize(cause)).any(word => {
+  input.plain_words(input.comparison_key(cause)).any(word => {
     not look_alikes.has(word) and weather_and_holiday_words.any(known => {
       word.strip_prefix(known) is some(ending) and endings.has(ending)
     })
