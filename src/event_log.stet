@@ -1,7 +1,9 @@
 // Reads the rows of a port's event log, which is a CSV file.
 import csv
+import unicode
 import zone { Zone }
-import ./input { Problem, Rejected, Spellings }
+import ./causes { Causes }
+import ./input { Problem, Rejected }
 import ./minutes { Minute }
 
 // The events that happen at most once in a stay.
@@ -48,10 +50,19 @@ const columns: List<Text> = ["time", "event", "cause", "note"]
 const event_names: List<Text> = Milestone.all.map(milestone => "{milestone.label}")
   + ["stoppage began", "stoppage ended", "overtime began", "overtime ended", "remark"]
 
-// Spells each cause as `causes` does, or else as its first row does.
-pub fn parse(text: Str, port_zone: Zone, take causes: Spellings) -> List<Entry> {
+// Gives each cause in the log one name, so that its rows pair up however they spell it.
+type CauseNames { listed: read Causes, unlisted: Map<Text, Text> = Map() }
+
+// A cause that the terms don't list is refused later, under the name that its first row gives it.
+fn CauseNames.name_for(edit self, written: Str) -> Text {
+  if @listed.printed_name(written) is some(name) { return name }
+  @unlisted.get_or_insert_by(input.comparison_key(written), () => input.printed_name(written))
+}
+
+pub fn parse(text: Str, port_zone: Zone, listed: Causes) -> List<Entry> {
+  var names = CauseNames { listed }
   var entries = List<Entry>(), problems = List<Problem>()
-  read_rows(text, port_zone, edit causes, edit entries, edit problems) catch e {
+  read_rows(text, port_zone, edit names, edit entries, edit problems) catch e {
     problems.push(Problem { line: e.line, message: "this isn't valid CSV: {e.kind.message()}" })
   }
 
@@ -62,7 +73,7 @@ pub fn parse(text: Str, port_zone: Zone, take causes: Spellings) -> List<Entry> 
 fn read_rows(
   text: Str,
   port_zone: Zone,
-  edit causes: Spellings,
+  edit names: CauseNames,
   edit entries: List<Entry>,
   edit problems: List<Problem>,
 ) {
@@ -86,7 +97,7 @@ fn read_rows(
     }
 
     if reader.row.all(cell => cell.is_blank()) { continue }
-    entry = parse_row(reader, port_zone, edit causes) catch problem {
+    entry = parse_row(reader, port_zone, edit names) catch problem {
       problems.push(Problem { ..problem, line: reader.line })
       continue
     }
@@ -95,22 +106,23 @@ fn read_rows(
   }
 }
 
-fn parse_row(reader: csv.Reader, port_zone: Zone, edit causes: Spellings) -> Entry {
+fn parse_row(reader: csv.Reader, port_zone: Zone, edit names: CauseNames) -> Entry {
   written_time = (reader.get("time") else panic("the header was checked")).trim()
   minute = minutes.parse_time(written_time, port_zone) catch reason {
     fail Problem { message: "'{written_time}' {reason.message}" }
   }
 
   name = reader.get("event") else panic("the header was checked")
-  cause = causes.add(reader.get("cause") else "")
+  written_cause = unicode.trim(reader.get("cause") else "")
+  cause: Text? = if written_cause.is_empty() { none } else { names.name_for(written_cause) }
   Entry { line: reader.line, time: minute, event: parse_event(name, cause) }
 }
 
-fn parse_event(written_name: Str, cause: Str) -> Event {
+fn parse_event(written_name: Str, take cause: Text?) -> Event {
   name = input.comparison_key(written_name)
   if name == "stoppage began" or name == "stoppage ended" {
-    if cause.is_empty() { fail Problem { message: "'{name}' needs a cause" } }
-    return if name == "stoppage began" { :began(cause) } else { :ended(cause) }
+    given = cause else fail Problem { message: "'{name}' needs a cause" }
+    return if name == "stoppage began" { :began(given) } else { :ended(given) }
   }
 
   event: Event = if Milestone.from_label(name) is some(milestone) {
@@ -127,6 +139,6 @@ fn parse_event(written_name: Str, cause: Str) -> Event {
     fail Problem { message: "'{input.printed_name(written_name)}' isn't an event: use {known}" }
   }
 
-  if not cause.is_empty() { fail Problem { message: "only a stoppage has a cause" } }
+  if cause is not none { fail Problem { message: "only a stoppage has a cause" } }
   event
 }

@@ -2,7 +2,7 @@ import random
 import ./helpers { line_breaks, listed }
 
 fn problems_in(text: Str) -> List<Text> {
-  _ = parse(text, Zone.new_utc(), Spellings.new()) catch e { return listed(e.problems) }
+  _ = parse(text, Zone.new_utc(), Causes.new()) catch e { return listed(e.problems) }
   []
 }
 
@@ -13,7 +13,7 @@ test "reads a log as a spreadsheet saves it" {
     + "stoppage  began,1970-01-01 01:00,,Heavy Rain\r\n"
     + "stoppage ended,1970-01-01 02:00,,heavy rain\r\n"
     + "remark,1970-01-01 02:01,surveyor aboard,\r\n"
-  expect parse(text, Zone.new_utc(), Spellings.new()) == [
+  expect parse(text, Zone.new_utc(), Causes.new()) == [
     Entry { line: 2, time: 5, event: :reached(:arrived) },
     Entry { line: 4, time: 60, event: :began("heavy rain") },
     Entry { line: 5, time: 120, event: :ended("heavy rain") },
@@ -89,7 +89,7 @@ test "a log that's accepted has an entry for each row, wherever quotes stray int
   }
 
   lines = rows.map(cells => order.map(column => cells[column]).join(","))
-  entries = parse(lines.join(each("\n", "\r\n")), Zone.new_utc(), Spellings.new()) catch _ {
+  entries = parse(lines.join(each("\n", "\r\n")), Zone.new_utc(), Causes.new()) catch _ {
     expect opened != closed
     return
   }
@@ -138,7 +138,7 @@ test "the rows after a note with a line break are still checked, at their own li
 
 test "overtime is read, and isn't lost in a note" {
   rows = "1970-01-01 00:05,Overtime  Began,\n1970-01-01 00:06,overtime ended,"
-  expect parse("time,event,note\n{rows}", Zone.new_utc(), Spellings.new()) == [
+  expect parse("time,event,note\n{rows}", Zone.new_utc(), Causes.new()) == [
     Entry { line: 2, time: 5, event: :overtime_began },
     Entry { line: 3, time: 6, event: :overtime_ended },
   ]

@@ -31,7 +31,7 @@ pub proof fn minutes_are_excused_as_logged(
       and (terms.overtime != :counts or facts.stay.arrived <= minute < facts.stay.departed) {
     laytime.is_covered(facts.stay, minute, excuse)
       == ((any cause: Text {
-        terms.excuses.get(cause) == excuse and is_under_way(entries, cause, minute)
+        terms.causes.excuse_for(cause) == excuse and is_under_way(entries, cause, minute)
       })
         or (laytime.any_in_force(scheduled, minute)
           and excuse
@@ -52,6 +52,21 @@ pub proof fn minutes_are_excused_as_logged(
     }
   } by {
     under_way_in_a_pair(entries, :began(cause), :ended(cause), minute)
+  }
+
+  if establish(entries, terms) returns facts {
+    prove every cause: Text {
+      if terms.causes.excuse_for(cause) == excuse and is_under_way(entries, cause, minute) {
+        laytime.is_covered(facts.stay, minute, excuse)
+      }
+    }
+
+    prove every stoppage in facts.stay.stoppages {
+      if consistency.is_logged(stoppage, entries, terms) and stoppage.from <= minute < stoppage.to {
+        terms.causes.excuse_for(stoppage.cause) == stoppage.excuse
+          and is_under_way(entries, stoppage.cause, minute)
+      }
+    }
   }
 
   prove if consistency.overtime_agrees(entries, terms) {

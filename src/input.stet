@@ -41,18 +41,6 @@ pub fn comparison_key(name: Str) -> Text {
 expect comparison_key(" Barge \t BREAKDOWN ") == "barge breakdown"
 expect comparison_key("STRAẞE") == "straße" and comparison_key("ŻURAW") == "żuraw"
 
-// Gives each name one spelling, however else it's written later.
-pub type Spellings { by_key: Map<Text, Text> }
-
-pub fn Spellings.new() -> Spellings { Spellings { by_key: Map() } }
-
-pub fn Spellings.has(self, name: Str) -> Bool { @by_key.has(comparison_key(name)) }
-
-// Returns the spelling under which the name was first added.
-pub fn Spellings.add(edit self, name: Str) -> Text {
-  @by_key.get_or_insert_by(comparison_key(name), () => printed_name(name))
-}
-
 // Returns the runs of letters, so that a word is found whatever signs are next to it.
 pub fn plain_words(text: Str) -> List<Str> {
   unicode.split_where(text, letter => not unicode.is_letter(letter))

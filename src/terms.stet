@@ -2,15 +2,14 @@
 import tzdata
 import unicode
 import zone { Zone }
+import ./causes { Causes }
 import ./charge { Rate }
 import ./event_log { Milestone }
 import ./holidays { Holidays }
-import ./input { Problem, Rejected, Spellings }
-import ./laytime { Excuse }
+import ./input { Problem, Rejected }
 import ./minutes { Minutes }
 import ./office_hours { OfficeHours }
 import ./time_off { TimeOff }
-import ./weather { is_weather_or_holiday }
 
 // Such as "6h after notice given".
 pub data Trigger { milestone: Milestone, delay: Minutes }
@@ -31,8 +30,7 @@ pub data Terms {
   time_off: TimeOff,
   overtime: Overtime?,
   office_hours: OfficeHours,
-  causes: Spellings,
-  excuses: Map<Text, Excuse>,  // by cause, as `causes` spells it
+  causes: Causes,
 }
 
 table Term           | label: Str           | is_required: Bool | may_repeat: Bool {
@@ -68,20 +66,11 @@ type Draft {
   time_off: TimeOff = TimeOff.new(),
   overtime: Overtime? = none,
   office_hours: OfficeHours = OfficeHours.new(),
-  causes: Spellings = Spellings.new(),
-  excuses: Map<Text, Excuse> = Map(),
+  causes: Causes = Causes.new(),
 }
-  claim limits_weather(@excuses)
   claim @clock_stops is :work_finished | :departed
 
-// No cause that's recognized as weather or a holiday can stop the clock on demurrage.
-pub spec fn limits_weather(excuses: Map<Text, Excuse>) -> Bool {
-  every cause, excuse in excuses { not (excuse is :throughout and is_weather_or_holiday(cause)) }
-}
-
 pub fn parse(text: Str) -> Terms {
-  claim if succeeds { limits_weather(result.excuses) }
-
   // The terms never make every stay free by stopping the clock before it can start.
   claim if succeeds {
     any trigger in result.clock_starts {
@@ -183,9 +172,9 @@ fn Draft.set(edit self, term: Term, value: Str) {
     :office_hours => @office_hours.add(value) catch reason {
       fail Problem { message: "'{value}' {reason.message}" }
     }
-    :excused_in_laytime => @add_causes(value, :in_laytime)
-    :excused_throughout => @add_causes(value, :throughout)
-    :not_excused => @add_causes(value, :not_excused)
+    :excused_in_laytime => @causes.add_list(value, :in_laytime)
+    :excused_throughout => @causes.add_list(value, :throughout)
+    :not_excused => @causes.add_list(value, :not_excused)
   }
 }
 
@@ -206,7 +195,6 @@ fn Draft.finish(self) -> Terms? {
     overtime: @overtime,
     office_hours: @office_hours,
     causes: @causes,
-    excuses: @excuses,
   }
 }
 
@@ -237,20 +225,4 @@ table parse_clock_stop(text: Str) -> Milestone? {
   "at work finished" => :work_finished
   "at departed"      => :departed
   else               => none
-}
-
-fn Draft.add_causes(edit self, list: Str, excuse: Excuse) {
-  for written in list.split(',') {
-    cause = input.printed_name(written)
-    if cause.is_empty() { fail Problem { message: "the list has an empty cause" } }
-    if @causes.has(written) { fail Problem { message: "'{cause}' is listed twice" } }
-    if excuse is :throughout and is_weather_or_holiday(cause) {
-      fail Problem {
-        message: "'{cause}' can only be excused in laytime: weather and holidays count on demurrage",
-      }
-    }
-
-    _ = @causes.add(written)
-    @excuses[cause] = excuse
-  }
 }

@@ -1,9 +1,12 @@
 import ./helpers { least_terms, listed }
+import ./laytime { Excuse }
 
 fn problems_in(text: Str) -> List<Text> {
   _ = parse(text) catch e { return listed(e.problems) }
   []
 }
+
+fn cause_names(terms: Terms) -> List<Text> { causes.all_of(terms.causes).map(cause => cause.0) }
 
 test "reads every term" {
   terms = parse("""
@@ -32,13 +35,13 @@ test "reads every term" {
     Trigger { milestone: :work_started, delay: 0 },
   ]
   expect terms.clock_stops == :departed
-  expect terms.excuses == Map<Text, Excuse>.of_pairs([
+  expect causes.all_of(terms.causes) == [
     ("rain", :in_laytime),
     ("high wind", :in_laytime),
     ("strike", :in_laytime),
     ("barge breakdown", :throughout),
     ("crane breakdown", :not_excused),
-  ])
+  ]
 }
 
 test "the clock stops when work finishes, unless the terms say otherwise" {
@@ -115,8 +118,8 @@ test "causes add up over several lines" {
     ("excused throughout", Excuse.throughout),
     ("not excused", Excuse.not_excused),
   )
-  expect parse(least_terms + "{name} = strike\n{name} = GRÈVE, no  trucks").excuses
-    == Map<Text, Excuse>.of_pairs([("strike", excuse), ("grève", excuse), ("no trucks", excuse)])
+  expect causes.all_of(parse(least_terms + "{name} = strike\n{name} = GRÈVE, no  trucks").causes)
+    == [("strike", excuse), ("grève", excuse), ("no trucks", excuse)]
 }
 
 test "case doesn't matter in a length or an event, and a name may have = in it" {
@@ -201,7 +204,7 @@ test "no kind of line break, after any line, loses a term" {
 
   expect terms.clock_stops == :departed and terms.port_name == "Rotterdam"
   expect terms.holidays == parse(lines.join("\n")).holidays
-  expect terms.excuses.keys() == ["strike"] and terms.customer == "Maas"
+  expect cause_names(terms) == ["strike"] and terms.customer == "Maas"
 }
 
 test "weather and holidays are recognized in each form that English gives their names" {
@@ -273,7 +276,7 @@ test "a comment is refused after any term, and skipped on a line of its own" (wo
         == ["{at + 1}: this has a # with no digit after it: a comment needs a line of its own"]
     }
 
-    expect parse("{every_term}\n {comment}").excuses.keys() == ["rain", "crane #2", "strike"]
+    expect cause_names(parse("{every_term}\n {comment}")) == ["rain", "crane #2", "strike"]
   }
 }
 

@@ -12,8 +12,13 @@ const weather_and_holiday_words: List<Text> = [
 const endings: List<Text> = ["", "s", "y", "ed", "ing", "fall", "falls", "storm", "storms", "bound"]
 const look_alikes: List<Text> = ["winding", "swelling"]
 
-pub fn is_weather_or_holiday(cause: Str) -> Bool {
-  input.plain_words(input.comparison_key(cause)).any(word => {
+// Takes the cause's comparison key.
+pub fn is_weather_or_holiday(key: Str) -> Bool {
+  // The claim on Causes calls this, and so relies on it to return.
+  claim never panics
+  claim terminates
+
+  input.plain_words(key).any(word => {
     not look_alikes.has(word) and weather_and_holiday_words.any(known => {
       word.strip_prefix(known) is some(ending) and endings.has(ending)
     })

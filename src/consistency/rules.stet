@@ -107,7 +107,7 @@ pub spec fn ends_of(entries: [Entry], cause: Text) -> [Entry] {
 
 pub spec fn cause_agrees(entries: [Entry], terms: Terms, cause: Text) -> Bool {
   take_turns(starts_of(entries, cause), ends_of(entries, cause))
-    and (starts_of(entries, cause).size == 0 or terms.excuses.has(cause))
+    and (starts_of(entries, cause).size == 0 or terms.causes.excuse_for(cause) is not none)
 }
 
 // Every cause in the log is in the terms, and its starts and ends take turns.
@@ -121,7 +121,7 @@ pub spec fn is_nth(stoppage: Stoppage, entries: [Entry], terms: Terms, n: Int) -
   0 <= n < min(starts.size, ends.size)
     and stoppage.from == starts[n].time
     and stoppage.to == ends[n].time
-    and terms.excuses.get(stoppage.cause) == stoppage.excuse
+    and terms.causes.excuse_for(stoppage.cause) == stoppage.excuse
 }
 
 pub spec fn is_logged(stoppage: Stoppage, entries: [Entry], terms: Terms) -> Bool {

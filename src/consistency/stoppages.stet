@@ -72,18 +72,18 @@ fn stoppages_for(
   claim problems.is_empty()
     == ((old problems).is_empty()
       and take_turns(logged.starts, logged.ends.items())
-      and terms.excuses.has(cause))
+      and terms.causes.excuse_for(cause) is not none)
   claim if problems.is_empty() {
     result.size == logged.starts.size and every n, stoppage in result {
       stoppage.from == logged.starts[n].time
         and stoppage.to == logged.ends.items()[n].time
         and stoppage.cause == cause
-        and terms.excuses.get(cause) == stoppage.excuse
+        and terms.causes.excuse_for(cause) == stoppage.excuse
     }
   }
 
   spans = pair_up(cause, logged.starts, copy logged.ends, edit problems)
-  excuse = terms.excuses.get(cause) else {
+  excuse = terms.causes.excuse_for(cause) else {
     message =
       "the terms don't list '{cause}' as excused in laytime, excused throughout or not excused"
     problems.push(Problem { line: logged.starts.first()?.line else logged.ends[0].line, message })
