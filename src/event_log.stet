@@ -47,8 +47,17 @@ pub fn Entry.is_overtime(self) -> Bool { @event is :overtime_began | :overtime_e
 
 const columns: List<Text> = ["time", "event", "cause", "note"]
 
-const event_names: List<Text> = Milestone.all.map(milestone => "{milestone.label}")
-  + ["stoppage began", "stoppage ended", "overtime began", "overtime ended", "remark"]
+// The events that may happen any number of times.
+table Repeatable | label: Str {
+  stoppage_began | "stoppage began"
+  stoppage_ended | "stoppage ended"
+  overtime_began | "overtime began"
+  overtime_ended | "overtime ended"
+  remark         | "remark"
+}
+
+const event_names: List<Text> =
+  Milestone.all.map(milestone => "{milestone.label}") + Repeatable.all.map(event => "{event.label}")
 
 // Gives each cause in the log one name, so that its rows pair up however they spell it.
 type CauseNames { listed: read Causes, unlisted: Map<Text, Text> = Map() }
@@ -120,25 +129,23 @@ fn parse_row(reader: csv.Reader, port_zone: Zone, edit names: CauseNames) -> Ent
 
 fn parse_event(written_name: Str, take cause: Text?) -> Event {
   name = input.comparison_key(written_name)
-  if name == "stoppage began" or name == "stoppage ended" {
-    given = cause else fail Problem { message: "'{name}' needs a cause" }
-    return if name == "stoppage began" { :began(given) } else { :ended(given) }
-  }
-
-  event: Event = if Milestone.from_label(name) is some(milestone) {
-    :reached(milestone)
-  } else if name == "overtime began" {
-    :overtime_began
-  } else if name == "overtime ended" {
-    :overtime_ended
-  } else if name == "remark" {
-    :remark
-  } else {
-    last = event_names.size - 1
-    known = "{event_names[..last].join(", ")} or {event_names[last]}"
-    fail Problem { message: "'{input.printed_name(written_name)}' isn't an event: use {known}" }
+  event: Event = match Repeatable.all.first_where(known => known.label == name) {
+    some(:stoppage_began) => return :began(cause else fail missing_cause(name))
+    some(:stoppage_ended) => return :ended(cause else fail missing_cause(name))
+    some(:overtime_began) => :overtime_began
+    some(:overtime_ended) => :overtime_ended
+    some(:remark) => :remark
+    none => :reached(Milestone.from_label(name) else fail unknown_event(written_name))
   }
 
   if cause is not none { fail Problem { message: "only a stoppage has a cause" } }
   event
+}
+
+fn missing_cause(name: Str) -> Problem { Problem { message: "'{name}' needs a cause" } }
+
+fn unknown_event(written_name: Str) -> Problem {
+  last = event_names.size - 1
+  known = "{event_names[..last].join(", ")} or {event_names[last]}"
+  Problem { message: "'{input.printed_name(written_name)}' isn't an event: use {known}" }
 }
