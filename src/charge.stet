@@ -1,12 +1,12 @@
 // Turns time on demurrage into money.
-import ./minutes { Minutes }
+import ./minutes { Minutes, minutes_per_day }
 
 pub type Cents = Decimal(2)
 pub type Money = Cents where it >= 0
 
 pub table Per | minutes: Int {
   hour        | 60
-  day         | 1440
+  day         | minutes_per_day
 }
 
 pub data Rate { amount: Money, currency: Text, per: Per }

@@ -5,7 +5,7 @@ import zone { Zone }
 import ./hours { Weekday }
 import ./input
 import ./laytime { Stoppage }
-import ./minutes { Span, max_offset }
+import ./minutes { Span, max_offset, minutes_per_day }
 
 // What the statement calls each holiday, by its date or by the number of its weekday.
 pub type Holidays { dated: Map<Date, Text>, weekly: Map<Int, Text> }
@@ -99,8 +99,8 @@ pub fn Holidays.during(self, stay: Span, port_zone: Zone) -> List<Stoppage> {
   }
 
   // The clocks may go back to an earlier date, so this tries every date that they could show.
-  first = (stay.from - max_offset).floor_div(1440)
-  last = (stay.to + max_offset).floor_div(1440)
+  first = (stay.from - max_offset).floor_div(minutes_per_day)
+  last = (stay.to + max_offset).floor_div(minutes_per_day)
   var stoppages = List<Stoppage>()
   for day_number in first..last + 1 {
     invariant every done: Date {
@@ -117,8 +117,8 @@ pub fn Holidays.during(self, stay: Span, port_zone: Zone) -> List<Stoppage> {
     date = Date.from_day_number(day_number)
     cause = @dated.get(date) else @weekly.get(date.weekday()) else continue
     day = Span {
-      from: minutes.first_showing(day_number * 1440, port_zone),
-      to: minutes.first_showing((day_number + 1) * 1440, port_zone),
+      from: minutes.first_showing(day_number * minutes_per_day, port_zone),
+      to: minutes.first_showing((day_number + 1) * minutes_per_day, port_zone),
     }
 
     if day.overlaps(stay) {

@@ -1,8 +1,8 @@
 // Hours on the port's clocks, which may come again each day or each week.
 import zone { Zone }
-import ./minutes { Reading, Span, max_offset }
+import ./minutes { Reading, Span, max_offset, minutes_per_day }
 
-pub type TimeOfDay = Int where 0 <= it <= 1440
+pub type TimeOfDay = Int where 0 <= it <= minutes_per_day
 
 pub table Weekday | number: Int | title: Str {
   monday          | 1           | "Monday"
@@ -15,7 +15,7 @@ pub table Weekday | number: Int | title: Str {
 }
 
 // Returns the start of one such day. 1970 began on a Thursday.
-pub fn Weekday.midnight(self) -> Reading { (@number - Weekday.thursday.number) * 1440 }
+pub fn Weekday.midnight(self) -> Reading { (@number - Weekday.thursday.number) * minutes_per_day }
 
 // Reads HH:MM, from 00:00 to 24:00, as minutes after midnight.
 pub fn parse_time_of_day(text: Str) -> TimeOfDay? {
@@ -31,8 +31,8 @@ pub fn printed_value(key: Str) -> Text {
 }
 
 pub table Cycle | minutes: Int {
-  daily         | 1440
-  weekly        | 10_080
+  daily         | minutes_per_day
+  weekly        | 7 * minutes_per_day
 }
 
 // If they repeat, `from` and `to` are those of any one occurrence.

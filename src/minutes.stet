@@ -1,9 +1,19 @@
 // Instants and lengths of time in whole minutes, and how people write them.
-import time
+import time { Date }
 import zone { Zone }
 
+pub const minutes_per_day = 24 * 60
+
+// The years that a time may be in. The calendar has one more at each end, so that every day of a
+// stay has a start and an end, in any zone.
+const first_year = 1
+const last_year = 9998
+pub const off_calendar_message: Text = "is outside the years {first_year} to {last_year}"
+
+pub fn is_on_calendar(date: Date) -> Bool { first_year <= date.year <= last_year }
+
 // More than the calendar's years 0 to 9999 hold.
-const max_minutes = 10_000 * 366 * 24 * 60
+const max_minutes = 10_000 * 366 * minutes_per_day
 
 // An instant, as minutes since 1970 began in UTC. It also names the minute that starts then.
 pub type Minute = Int where -max_minutes / 2 <= it <= max_minutes
@@ -29,15 +39,17 @@ pub spec fn is_in_any(spans: [Span], minute: Int) -> Bool {
 // since they may show it twice or never.
 pub type Reading = Int where time.min_millis / 60_000 <= it <= time.max_millis / 60_000
 
+pub fn midnight_on(date: Date) -> Reading { date.day_number() * minutes_per_day }
+
 // The zone library keeps every offset from UTC under this many minutes.
-pub const max_offset = 8 * 24 * 60
+pub const max_offset = 8 * minutes_per_day
 
 pub table BadTime | message: Str {
   malformed       | "isn't a date and time such as 2026-12-24 06:30"
   between_minutes | "isn't on a whole minute"
   repeated        | "came twice, as the clocks went back: add its offset from UTC, such as +01:00"
   skipped         | "never came, as the clocks went forward"
-  off_calendar    | "is outside the years 1 to 9998"
+  off_calendar    | off_calendar_message
   like_a_range    | "looks like a range: give one time, or for another zone's, put a T after the date"
 }
 
@@ -52,8 +64,7 @@ pub fn parse_time(text: Str, port_zone: Zone) -> Minute {
     :skipped(_, _) => fail BadTime.skipped
   }
 
-  // The margin means that every day of a stay has a start and an end, in any zone.
-  if not (1 <= time.date(moment).year <= 9998) { fail BadTime.off_calendar }
+  if not is_on_calendar(time.date(moment)) { fail BadTime.off_calendar }
   if moment.round_down(1m) != moment or parsed.extra_nanos != 0 { fail BadTime.between_minutes }
 
   // "06:00-08:00" would pass for a time at UTC-8. That does no harm if it's the port's own offset,
@@ -100,7 +111,7 @@ pub fn clocks_change(from: Minute, to: Minute, port_zone: Zone) -> Bool {
 }
 
 table Unit | suffix: Str | minutes: Int {
-  day      | "d"         | 1440
+  day      | "d"         | minutes_per_day
   hour     | "h"         | 60
   minute   | "m"         | 1
 }

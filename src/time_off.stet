@@ -11,7 +11,7 @@ pub table BadTimeOff | message: Str {
   same_time          | "starts and ends at the same time of its day or week"
   backward           | "doesn't end after it starts"
   backward_in_day    | "names one day, but doesn't end after it starts: the end of a day is 24:00"
-  off_calendar       | "is outside the years 1 to 9998"
+  off_calendar       | minutes.off_calendar_message
 }
 
 // The cause is what the statement calls it, so a value that's repeated is here once.
@@ -61,8 +61,8 @@ fn time_of_day(word: Str) -> TimeOfDay {
 
 fn midnight_on(word: Str) -> Reading {
   date = Date.parse(word) else fail BadTimeOff.malformed
-  if not (1 <= date.year <= 9998) { fail BadTimeOff.off_calendar }
-  date.day_number() * 1440
+  if not minutes.is_on_calendar(date) { fail BadTimeOff.off_calendar }
+  minutes.midnight_on(date)
 }
 
 // Holds if the stoppage is a whole occurrence, which stops the clock only while laytime remains.
