@@ -7,26 +7,29 @@ import ./input
 import ./laytime { Stoppage }
 import ./minutes { Span, max_offset, minutes_per_day }
 
+pub table BadHoliday | message: Str {
+  malformed          | "isn't one holiday, such as '2026-12-25 Christmas Day' or 'every Sunday'"
+}
+
 // What the statement calls each holiday, by its date or by the number of its weekday.
 pub type Holidays { dated: Map<Date, Text>, weekly: Map<Int, Text> }
 
 pub fn Holidays.new() -> Holidays { Holidays { dated: Map(), weekly: Map() } }
 
-// Adds one such as "2026-12-25 Christmas Day" or "every Sunday". Returns false if it's neither.
-pub fn Holidays.add(edit self, text: Str) -> Bool {
+// Adds one such as "2026-12-25 Christmas Day" or "every Sunday".
+pub fn Holidays.add(edit self, text: Str) {
   if input.comparison_key(text).strip_prefix("every ") is some(name) {
-    weekday = Weekday.from_name(name) else return false
+    weekday = Weekday.from_name(name) else fail BadHoliday.malformed
     @weekly[weekday.number] = "holiday ({weekday.title})"
-    return true
+    return
   }
 
   (first_word, rest) = unicode.split_prefix_where(text, letter => not letter.is_space())
-  date = Date.parse(first_word) else return false
+  date = Date.parse(first_word) else fail BadHoliday.malformed
 
   name = unicode.trim(rest)
-  if not is_only_a_name(input.comparison_key(name), date) { return false }
+  if not is_only_a_name(input.comparison_key(name), date) { fail BadHoliday.malformed }
   @dated[date] = if name.is_empty() { "holiday" } else { "holiday ({name})" }
-  true
 }
 
 const brackets = ascii_set("()")

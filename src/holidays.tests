@@ -5,7 +5,7 @@ import ./minutes { Minute }
 fn found(lines: [Str], arrived: Str, departed: Str) -> List<Text> {
   port_zone = tzdata.load("Europe/Amsterdam") else panic("the zone exists")
   var holidays = Holidays.new()
-  for line in lines { expect holidays.add(line) }
+  for line in lines { holidays.add(line) }
 
   from = minutes.parse_time(arrived, port_zone)
   to = minutes.parse_time(departed, port_zone)
@@ -40,18 +40,22 @@ test "a holiday can be at either end of the calendar" {
 
 test "anything but one date or one weekday is refused" {
   var holidays = Holidays.new()
-  expect not holidays.add(each("Christmas", "2026-02-30", "every day", "every Saturday, Sunday"))
-  expect not holidays.add("2026-12-24 from 12:00")
-  expect not holidays.add("2026-12-25" + each(", ", " ", " to ", " Christmas, ") + "2026-12-26")
+  expect holidays.add(
+    each("Christmas", "2026-02-30", "every day", "every Saturday, Sunday")
+  ) fails :malformed
+  expect holidays.add("2026-12-24 from 12:00") fails :malformed
+  expect holidays.add(
+    "2026-12-25" + each(", ", " ", " to ", " Christmas, ") + "2026-12-26"
+  ) fails :malformed
 }
 
 test "a second date or a time is refused, whatever is written around it" {
   var holidays = Holidays.new()
   rest = each("(until 2026-12-26)", "-2026-12-26", "Eve/2026-12-25 Day", "to 26/12", "from 12.00")
-  expect not holidays.add("2026-12-24 {rest}")
+  expect holidays.add("2026-12-24 {rest}") fails :malformed
   expect holidays.add(
     "2026-05-05 " + each("5 May", "St. John's Eve", "Eid al-Fitr, day 2", "Day-1")
-  )
+  ) succeeds
 }
 
 test "each weekday falls on its own date" {
@@ -84,7 +88,9 @@ test "a holiday of long ago starts on its own date, though the port's offset had
 
 test "part of a day, or several days, isn't taken for one holiday's name" {
   var holidays = Holidays.new()
-  expect not holidays.add("2026-12-24 " + each("half day", "from 12h00", "to 26", "(3 days)"))
+  expect holidays.add(
+    "2026-12-24 " + each("half day", "from 12h00", "to 26", "(3 days)")
+  ) fails :malformed
 }
 
 type OtherNumber = Int where 0 <= it <= 23
@@ -94,7 +100,7 @@ test "no other day, hour or count passes for a name, however it's written" (numb
   before = each("", "Christmas ", "Christmas Day, ")
     + each("", "- ", "& ", "(+", "Dec ", "–", "and Saturday ")
   after = each("", "th", "h", "h30", "00", " pm", " days)", " December", "–12–2026")
-  expect not holidays.add("2026-12-24 {before}{number}{after}")
+  expect holidays.add("2026-12-24 {before}{number}{after}") fails :malformed
 }
 
 test "no usual word for a holiday's length passes for its name, wherever it stands" {
@@ -115,13 +121,15 @@ test "no usual word for a holiday's length passes for its name, wherever it stan
     "four hours",
     "every year",
   )
-  expect not holidays.add("2026-12-24 " + each("{words}", "Eve ({words})", "Eve, {words}"))
+  expect holidays.add(
+    "2026-12-24 " + each("{words}", "Eve ({words})", "Eve, {words}")
+  ) fails :malformed
 }
 
 test "a name may repeat its own date, or number the days of a feast" {
   var holidays = Holidays.new()
   name = each("4th of July", "Independence Day 2026", "Saints Peter and Paul", "Fair (day 3)")
-  expect holidays.add("2026-07-04 {name}")
+  expect holidays.add("2026-07-04 {name}") succeeds
 }
 
 // These go back across a midnight, onto one or by a whole day, and skip a midnight or a whole day.
@@ -139,7 +147,7 @@ test "a holiday is found just when it overlaps the stay, however the clocks chan
   port_zone = tzdata.load(name) else panic("the zone exists")
   change = minutes.parse_time(written, port_zone)
   var holidays = Holidays.new()
-  for weekday in Weekday.all { expect holidays.add("every {weekday.name}") }
+  for weekday in Weekday.all { holidays.add("every {weekday.name}") }
 
   // Watches the clocks, and begins a day whenever they show a later date than any so far.
   var starts = List<(Minute, Date)>()

@@ -163,22 +163,17 @@ fn Draft.set(edit self, term: Term, value: Str) {
       else fail expected(value, "'at work finished' or 'at departed'")
     :overtime => @overtime = Overtime.from_name(input.comparison_key(value))
       else fail expected(value, "'excused' or 'counts'")
-    :holiday => if not @holidays.add(value) {
-      fail expected(value, "one holiday, such as '2026-12-25 Christmas Day' or 'every Sunday'")
-    }
-    :time_off => @time_off.add(value) catch reason {
-      fail Problem { message: "'{value}' {reason.message}" }
-    }
-    :office_hours => @office_hours.add(value) catch reason {
-      fail Problem { message: "'{value}' {reason.message}" }
-    }
+    :holiday => @holidays.add(value) catch reason { fail bad_value(value, reason.message) }
+    :time_off => @time_off.add(value) catch reason { fail bad_value(value, reason.message) }
+    :office_hours => @office_hours.add(value) catch reason { fail bad_value(value, reason.message) }
     :excused_in_laytime => @causes.add_list(value, :in_laytime)
     :excused_throughout => @causes.add_list(value, :throughout)
     :not_excused => @causes.add_list(value, :not_excused)
   }
 }
 
-fn expected(value: Str, wanted: Str) -> Problem { Problem { message: "'{value}' isn't {wanted}" } }
+fn bad_value(value: Str, reason: Str) -> Problem { Problem { message: "'{value}' {reason}" } }
+fn expected(value: Str, wanted: Str) -> Problem { bad_value(value, "isn't {wanted}") }
 
 fn Draft.finish(self) -> Terms? {
   Terms {
