@@ -1,18 +1,20 @@
 // The charter's holidays, each of which lasts from midnight to midnight on the port's clocks.
-import time { Date }
+part holidays_proofs
+
+import time { Date, DayNumber }
 import unicode
 import zone { Zone }
-import ./hours { Weekday }
+import ./hours { Cycle, Hours, Weekday }
 import ./input
 import ./laytime { Stoppage }
-import ./minutes { Span, max_offset, minutes_per_day }
+import ./minutes { Reading, Span, max_offset, minutes_per_day }
 
 pub table BadHoliday | message: Str {
   malformed          | "isn't one holiday, such as '2026-12-25 Christmas Day' or 'every Sunday'"
 }
 
-// What the statement calls each holiday, by its date or by the number of its weekday.
-pub type Holidays { dated: Map<Date, Text>, weekly: Map<Int, Text> }
+// What the statement calls each holiday, by its date or by its weekday.
+pub type Holidays { dated: Map<Date, Text>, weekly: Map<Weekday, Text> }
 
 pub fn Holidays.new() -> Holidays { Holidays { dated: Map(), weekly: Map() } }
 
@@ -20,7 +22,7 @@ pub fn Holidays.new() -> Holidays { Holidays { dated: Map(), weekly: Map() } }
 pub fn Holidays.add(edit self, text: Str) {
   if input.comparison_key(text).strip_prefix("every ") is some(name) {
     weekday = Weekday.from_name(name) else fail BadHoliday.malformed
-    @weekly[weekday.number] = "holiday ({weekday.title})"
+    @weekly[weekday] = "holiday ({weekday.title})"
     return
   }
 
@@ -81,12 +83,15 @@ pub spec fn is_whole_day(span: Span, date: Date, port_zone: Zone) -> Bool {
 // Holds if the span is the whole of one of the charter's holidays.
 pub spec fn Holidays.includes(self, span: Span, port_zone: Zone) -> Bool {
   any date: Date {
-    (@dated.has(date) or @weekly.has(date.weekday())) and is_whole_day(span, date, port_zone)
+    (@dated.has(date) or any weekday, _ in @weekly { weekday.number == date.weekday() })
+      and is_whole_day(span, date, port_zone)
   }
 }
 
 // Returns a stoppage for each holiday that overlaps the stay.
 pub fn Holidays.during(self, stay: Span, port_zone: Zone) -> List<Stoppage> {
+  require has_dates(stay)
+
   // Each is a holiday that overlaps the stay, and stops the clock only while laytime remains.
   claim every stoppage in result {
     stoppage.excuse is :in_laytime
@@ -101,33 +106,71 @@ pub fn Holidays.during(self, stay: Span, port_zone: Zone) -> List<Stoppage> {
     }
   }
 
-  // The clocks may go back to an earlier date, so this tries every date that they could show.
-  first = (stay.from - max_offset).floor_div(minutes_per_day)
-  last = (stay.to + max_offset).floor_div(minutes_per_day)
+  // The dated ones come first, so that a day that's both kinds keeps its dated name.
+  var stoppages = @dated_during(stay, port_zone)
+  stoppages.append(@weekly_during(stay, port_zone))
+  once_each_in_order(stoppages)
+}
+
+// Of those with the same span, it keeps the first.
+fn once_each_in_order(take stoppages: List<Stoppage>) -> List<Stoppage> {
+  claim every kept in result { (old stoppages).has(kept) }
+  claim every given in old stoppages {
+    any kept in result { kept.span() == given.span() }
+  }
+
+  stoppages.sort_by_int(stoppage => stoppage.from)
+  stoppages.dedup_by(stoppage => stoppage.span())
+  stoppages
+}
+
+fn Holidays.dated_during(self, stay: Span, port_zone: Zone) -> List<Stoppage> {
+  proved require has_dates(stay)
+  claim every stoppage in result { @applies(stoppage, stay, port_zone) }
+  claim every date, _ in @dated { has_day(result, date, stay, port_zone) }
+
   var stoppages = List<Stoppage>()
-  for day_number in first..last + 1 {
-    invariant every done: Date {
-      every span: Span {
-        if done.day_number() < day_number
-            and (@dated.has(done) or @weekly.has(done.weekday()))
-            and is_whole_day(span, done, port_zone)
-            and span.overlaps(stay) {
-          any stoppage in stoppages { stoppage.span() == span }
-        }
-      }
+  for date, cause in @dated {
+    invariant every stoppage in stoppages { @applies(stoppage, stay, port_zone) }
+    invariant every done, _ in @dated {
+      _rest.has(done) or has_day(stoppages, done, stay, port_zone)
     }
 
-    date = Date.from_day_number(day_number)
-    cause = @dated.get(date) else @weekly.get(date.weekday()) else continue
-    day = Span {
-      from: minutes.first_showing(day_number * minutes_per_day, port_zone),
-      to: minutes.first_showing((day_number + 1) * minutes_per_day, port_zone),
-    }
-
-    if day.overlaps(stay) {
-      stoppages.push(Stoppage { from: day.from, to: day.to, cause, excuse: :in_laytime })
-    }
+    day = day_from(minutes.midnight_on(date), none)
+    proof comes_on_its_date(day, date, stay, port_zone)
+    stoppages.append(day.stoppages_during(stay, port_zone, cause))
   }
 
   stoppages
+}
+
+fn Holidays.weekly_during(self, stay: Span, port_zone: Zone) -> List<Stoppage> {
+  proved require has_dates(stay)
+  claim every stoppage in result { @applies(stoppage, stay, port_zone) }
+  claim every weekday, _ in @weekly { has_each(result, weekday, stay, port_zone) }
+
+  var stoppages = List<Stoppage>()
+  for weekday, cause in @weekly {
+    invariant every stoppage in stoppages { @applies(stoppage, stay, port_zone) }
+    invariant every done, _ in @weekly {
+      _rest.has(done) or has_each(stoppages, done, stay, port_zone)
+    }
+
+    days = day_from(weekday.midnight(), :weekly)
+    proof comes_on_its_weekday(days, weekday, stay, port_zone)
+    stoppages.append(days.stoppages_during(stay, port_zone, cause))
+  }
+
+  stoppages
+}
+
+fn day_from(midnight: Reading, repeats: Cycle?) -> Hours {
+  Hours { from: midnight, to: midnight + minutes_per_day, repeats }
+}
+
+// Returns whether the calendar has each date that any clocks could show in the stay. It does for
+// the years that a log may use.
+pub fn has_dates(stay: Span) -> Bool {
+  DayNumber.of((stay.from - max_offset).floor_div(minutes_per_day)) is not none
+    and DayNumber.of((stay.to + max_offset).floor_div(minutes_per_day) + 1) is not none
 }

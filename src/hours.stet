@@ -1,5 +1,6 @@
 // Hours on the port's clocks, which may come again each day or each week.
 import zone { Zone }
+import ./laytime { Stoppage }
 import ./minutes { Reading, Span, max_offset, minutes_per_day }
 
 pub type TimeOfDay = Int where 0 <= it <= minutes_per_day
@@ -69,6 +70,8 @@ pub fn Hours.during(self, stay: Span, port_zone: Zone) -> List<Span> {
     step = cycle.minutes
     first = (stay.from - max_offset - @to).floor_div(step)
     last = (stay.to + max_offset - @from).floor_div(step)
+  } else if @to + max_offset <= stay.from or stay.to <= @from - max_offset {
+    return []  // Most dates are far from the stay, and this saves asking the zone about them.
   }
 
   var spans = List<Span>()
@@ -89,4 +92,24 @@ pub fn Hours.during(self, stay: Span, port_zone: Zone) -> List<Span> {
   }
 
   spans
+}
+
+// Returns those as a holiday's or time off's stoppages, which are excused while laytime remains.
+pub fn Hours.stoppages_during(self, stay: Span, port_zone: Zone, cause: Text) -> List<Stoppage> {
+  claim every stoppage: Stoppage {
+    result.has(stoppage)
+      == (stoppage.cause == cause
+        and stoppage.excuse is :in_laytime
+        and @includes(stoppage.span(), port_zone)
+        and stoppage.span().overlaps(stay))
+  }
+
+  claim every span: Span {
+    if @includes(span, port_zone) and span.overlaps(stay) {
+      any stoppage in result { stoppage.span() == span }
+    }
+  }
+
+  spans = @during(stay, port_zone)
+  spans.map(span => Stoppage { from: span.from, to: span.to, cause, excuse: :in_laytime })
 }

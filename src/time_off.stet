@@ -87,9 +87,7 @@ pub fn TimeOff.during(self, stay: Span, port_zone: Zone) -> List<Stoppage> {
           and not _rest.has(stoppage.cause))
     }
 
-    spans = off.during(stay, port_zone)
-    found = spans.map(span => Stoppage { from: span.from, to: span.to, cause, excuse: :in_laytime })
-    stoppages.append(found)
+    stoppages.append(off.stoppages_during(stay, port_zone, cause))
   }
 
   stoppages
