@@ -132,9 +132,9 @@ fn periods_table(
   proved require laytime.adds_up(sheet.periods, sheet.totals)
   proved require terms.rate.comes_to(sheet.totals.demurrage, owed)
 
-  var rows: List<List<Text>> = [
-    ["No.", "From", "To", "Status", "Laytime", "Demurrage", "Excused", "Reason"],
-  ]
+  charges: ChargeColumn? = if shows_charges { charge_column(sheet, terms.rate, owed) } else { none }
+  headings: List<Text> = ["No.", "From", "To", "Status", "Laytime", "Demurrage", "Excused"]
+  var rows: List<List<Text>> = [periods_row(headings, charges?.heading, "Reason")]
   for index, period in sheet.periods {
     length = format_length(period.length())
     status_and_lengths: List<Text> = match period.status {
@@ -144,45 +144,48 @@ fn periods_table(
     }
 
     times: List<Text> = ["{index + 1}", clock.show(period.from), clock.show(period.to)]
-    rows.push(times + status_and_lengths + [reason_for(period, terms)])
+    charge = charges.map(column => column.cells[index])
+    rows.push(periods_row(times + status_and_lengths, charge, reason_for(period, terms)))
   }
 
   totals = [sheet.totals.laytime, sheet.totals.demurrage, sheet.totals.excused]
-  rows.push(["", "", "", "Total"] + totals.map(format_length))
+  rows.push(periods_row(["", "", "", "Total"] + totals.map(format_length), charges?.total, ""))
+
   var alignments: List<unicode.Align> = [:right, :left, :left, :left, :right, :right, :right]
-  if shows_charges {
-    // It follows the lengths, and so comes before the reason.
-    for index, cell in charge_column(sheet, terms.rate, owed) {
-      rows[index].insert(alignments.size, cell)
-    }
-
-    alignments.push(:right)
-  }
-
+  if shows_charges { alignments.push(:right) }
   unicode.format_table(rows, alignments)
 }
 
-// Returns the heading, a cell for each period, and the total.
-fn charge_column(sheet: TimeSheet, rate: Rate, owed: Money) -> List<Text> {
+// The charge is none if the statement has no such column.
+fn periods_row(take cells: List<Text>, take charge: Text?, take reason: Text) -> List<Text> {
+  if take charge is some(cell) { cells.push(cell) }
+  cells.push(reason)
+  cells
+}
+
+// It has a cell for each period.
+data ChargeColumn { heading: Text, cells: List<Text>, total: Text }
+
+fn charge_column(sheet: TimeSheet, rate: Rate, owed: Money) -> ChargeColumn {
   proved require laytime.adds_up(sheet.periods, sheet.totals)
   proved require rate.comes_to(sheet.totals.demurrage, owed)
 
   // Only a period on demurrage carries a charge.
-  claim result.size == sheet.periods.size + 2
+  claim result.cells.size == sheet.periods.size
   claim every i in 0..sheet.periods.size {
-    if sheet.periods[i].status is not :demurrage { result[i + 1] == "" }
+    if sheet.periods[i].status is not :demurrage { result.cells[i] == "" }
   }
 
   // Each of those shows what its own time costs, and they add up to the total, which is what's
   // owed.
-  claim result[sheet.periods.size + 1] == owed.text().with_commas()
+  claim result.total == owed.text().with_commas()
   claim any amounts: List<Money> {
     amounts.size == sheet.periods.size
       and amounts.sum(amount => amount.units) == owed.units
       and every i in 0..amounts.size {
         period = sheet.periods[i]
         if period.status is :demurrage {
-          result[i + 1] == amounts[i].text().with_commas()
+          result.cells[i] == amounts[i].text().with_commas()
             and rate.is_within_a_cent(period.to - period.from, amounts[i])
         } else {
           amounts[i].units == 0
@@ -201,20 +204,19 @@ fn charge_column(sheet: TimeSheet, rate: Rate, owed: Money) -> List<Text> {
       if period.status is :demurrage {
         any amount: Money {
           rate.comes_to(period.to - period.from, amount)
-            and result[i + 1] == amount.text().with_commas()
+            and result.cells[i] == amount.text().with_commas()
         }
       }
     }
   }
 
   charges = rate.itemize(sheet.periods.map(time_on_demurrage), owed)
-  var cells: List<Text> = ["Charge ({rate.currency})"]
+  var cells = List<Text>()
   for index, period in sheet.periods {
     cells.push(if period.status is :demurrage { charges[index].text().with_commas() } else { "" })
   }
 
-  cells.push(owed.text().with_commas())
-  cells
+  ChargeColumn { heading: "Charge ({rate.currency})", cells, total: owed.text().with_commas() }
 }
 
 fn time_on_demurrage(period: Period) -> Int {
