@@ -1,5 +1,8 @@
 // Turns time on demurrage into money.
+part charge_proofs
+
 import ./minutes { Minutes, minutes_per_day }
+import ./spare_cents
 
 pub type Cents = Decimal(2)
 pub type Money = Cents where it >= 0
@@ -69,95 +72,46 @@ pub fn Rate.itemize(self, times: [Minutes], owed: Money) -> List<Money> {
     every i in 0..times.size { result[i].units == @nearest_cents(times[i]) }
   }
 
-  // A fraction is in sixtieths of a cent for an hourly rate, and in 1,440ths for a daily one.
-  var charges = List<Money>(), fractions = List<Int>(), spare_cents = owed.units
+  (cents, fractions) = @round_down(times)
+  proof spare_cents_are_few(self, times, cents, fractions, owed)
+  extra = spare_cents.share_out(owed.units - cents.sum(), fractions, @per.minutes)
+  proof shares_give_the_nearest(self, times, cents, fractions, extra)
+  add_cents(cents, extra)
+}
+
+// Returns the whole cents that each time costs, and the fractions of a cent that are left.
+fn Rate.round_down(self, times: [Minutes]) -> (List<Int>, List<Int>) {
+  proved require @amount.units * times.sum() / @per.minutes <= Int.max_value()
+  claim @splits_into(times, result.0, result.1)
+
+  var cents = List<Int>(), fractions = List<Int>()
   for index, time in times {
-    invariant charges.size == index and fractions.size == index
-    invariant every i in 0..index {
-      0 <= fractions[i] < @per.minutes
-        and charges[i].units * @per.minutes + fractions[i] == @amount.units * times[i]
-    }
+    invariant @splits_into(times[..index], cents, fractions)
 
-    invariant (owed.units - spare_cents) * @per.minutes + fractions.sum()
-      == @amount.units * times[..index].sum()
-    invariant 0 <= fractions.sum() <= fractions.count(fraction => fraction >= 1) * @per.minutes
-
-    prove times[..index].sum() + time <= times.sum()
-    prove @amount.units * (times[..index].sum() + time) <= @amount.units * times.sum()
+    prove time <= times.sum()
+    prove @amount.units * time <= @amount.units * times.sum()
     exact = i128(@amount.units) * time
-    cents = Int(exact / @per.minutes)
-    charges.push(Cents.units(cents))
+    cents.push(Int(exact / @per.minutes))
     fractions.push(Int(exact % @per.minutes))
-    spare_cents -= cents
   }
 
-  cutoff = find_cutoff(fractions, spare_cents, @per.minutes)
-  var cents_for_ties = spare_cents - fractions.count(fraction => fraction > cutoff)
-  proof ties_are_the_difference(fractions, cutoff)
-  spec rounded_down = charges
-  for index, fraction in fractions {
-    invariant charges.size == times.size
-    invariant every i in index..times.size { charges[i] == rounded_down[i] }
-    invariant every i in 0..index {
-      (charges[i].units == rounded_down[i].units and fractions[i] <= cutoff)
-        or (charges[i].units == rounded_down[i].units + 1 and fractions[i] >= cutoff)
-    }
+  (cents, fractions)
+}
 
-    invariant 0 <= cents_for_ties <= fractions[index..].count(later => later == cutoff)
-    invariant charges.sum(charge => charge.units)
-        + cents_for_ties
-        + fractions[index..].count(later => later > cutoff)
-      == owed.units
+fn add_cents(cents: [Int], extra: [Int]) -> List<Money> {
+  proved require cents.size == extra.size and cents.sum() + extra.sum() <= Int.max_value()
+  proved require every i in 0..cents.size { cents[i] >= 0 and extra[i] >= 0 }
+  claim result.size == cents.size
+    and every i, charge in result { charge.units == cents[i] + extra[i] }
+  claim result.sum(charge => charge.units) == cents.sum() + extra.sum()
 
-    // If the cutoff is below half a cent, no charge is below the nearest, and otherwise none is
-    // above. So one that differs can't be made up for by another.
-    invariant if 2 * cutoff < @per.minutes {
-      charges[..index].sum(charge => charge.units)
-        >= times[..index].sum(time => @nearest_cents(time))
-    } else {
-      charges[..index].sum(charge => charge.units)
-        <= times[..index].sum(time => @nearest_cents(time))
-    }
+  var charges = List<Money>()
+  for i in 0..cents.size {
+    invariant charges.sum(charge => charge.units) == cents[..i].sum() + extra[..i].sum()
 
-    invariant if charges[..index].sum(charge => charge.units)
-        == times[..index].sum(time => @nearest_cents(time)) {
-      every i in 0..index { charges[i].units == @nearest_cents(times[i]) }
-    }
-
-    prove charges[index].units <= charges.sum(charge => charge.units)
-    prove fractions[index..].count(later => later > cutoff) >= if fraction > cutoff { 1 } else { 0 }
-    wins_tie = fraction == cutoff and cents_for_ties > 0
-    if wins_tie { cents_for_ties -= 1 }
-    if fraction > cutoff or wins_tie { charges[index] += Cents.units(1) }
+    prove cents[i] <= cents.sum() and extra[i] <= extra.sum()
+    charges.push(Cents.units(cents[i] + extra[i]))
   }
 
   charges
-}
-
-// Returns a fraction such that there are cents for all that are above it, and none for any below.
-fn find_cutoff(fractions: [Int], spare_cents: Int, whole: Int) -> Int {
-  proved require whole > 1 and every fraction in fractions { fraction < whole }
-  proved require 0 <= spare_cents <= fractions.count(fraction => fraction >= 1)
-  claim 1 <= result < whole
-  claim fractions.count(fraction => fraction > result)
-    <= spare_cents
-    <= fractions.count(fraction => fraction >= result)
-
-  var low = 1, high = whole
-  while high - low > 1 {
-    middle = low + (high - low) / 2
-    if fractions.count(fraction => fraction >= middle) >= spare_cents {
-      low = middle
-    } else {
-      high = middle
-    }
-  }
-
-  low
-}
-
-proof fn ties_are_the_difference(fractions: [Int], cutoff: Int) {
-  claim fractions.count(fraction => fraction == cutoff)
-    == fractions.count(fraction => fraction >= cutoff)
-      - fractions.count(fraction => fraction > cutoff)
 }
