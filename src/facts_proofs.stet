@@ -1,4 +1,5 @@
-// What must never happen to either party, and then the lemmas that the proofs use.
+// Proves that each minute has just the excuses that the log and the terms give it, that overtime
+// never lowers a bill, and that office hours never start the clock earlier. The lemmas come last.
 part of facts
 
 // Holds if the log has more starts than ends for this cause so far. It needs no sorting or pairing.

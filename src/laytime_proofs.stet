@@ -1,4 +1,5 @@
-// What must never happen to either party, and then the lemmas that the proofs use.
+// Proves that a stay is divided fairly: excused time is free, weather counts on demurrage, and no
+// minute is deducted twice. The lemmas come last.
 part of laytime
 
 // The customer never pays for a minute outside the clock's hours, or one that's excused throughout.
@@ -33,7 +34,7 @@ pub proof fn stoppage_never_adds_demurrage(stay: Stay, longer: Stay, extra: Stop
   require has_one_more(stay, longer, extra)
   claim divide(longer).totals.demurrage <= divide(stay).totals.demurrage
 
-  counts_no_more(stay, longer, extra, stay.departed)
+  fewer_excuses_count_no_less(longer, stay, stay.departed)
 }
 
 // Nor does it lower the bill, if those minutes were already excused.
@@ -87,14 +88,6 @@ proof fn steady(stay: Stay, from: Int, to: Int, status: Status) {
   decreases to - from
 
   if from < to { steady(stay, from, to - 1, status) }
-}
-
-proof fn counts_no_more(stay: Stay, longer: Stay, extra: Stoppage, minute: Int) {
-  require has_one_more(stay, longer, extra)
-  claim counted_before(longer, minute) <= counted_before(stay, minute)
-  decreases minute - stay.arrived
-
-  if minute > stay.arrived { counts_no_more(stay, longer, extra, minute - 1) }
 }
 
 proof fn counts_the_same(stay: Stay, longer: Stay, extra: Stoppage, until: Int) {
