@@ -13,6 +13,7 @@ fn with_files(log: [u8], charter: [u8], scene: fn()) {
   scenarios.run(main, autostart: false, files: [("log.csv", log), ("terms.txt", charter)], scene)
 }
 
+// The stock stay, on a Sunday. With nothing excused, it owes 200.00 under `least_terms`.
 const day_in_port = """
   time,event,cause
   2026-03-29 00:00,arrived,
@@ -54,12 +55,22 @@ test "a stoppage is outside the stay only if none of it is inside" {
     ("28 22:00", "29 13:00", "excused while laytime remains"),
     ("29 11:59", "29 13:00", "excused while laytime remains"),
   )
-  text = build_statement(day_with_rain(from, to), least_terms + "excused in laytime = rain")
+  text =
+    build_statement(day_with_stoppage("rain", from, to), least_terms + "excused in laytime = rain")
   expect section(text, "STOPPAGES AND HOLIDAYS")[1].ends_with("  rain   {effect}")
 }
 
-fn day_with_rain(from: Str, to: Str) -> Text {
-  "{day_in_port}2026-03-{from},stoppage began,rain\n2026-03-{to},stoppage ended,rain\n"
+// The rows start on line 3.
+fn day_with(rows: Str) -> Text { day_in_port.replace("arrived,\n", "arrived,\n{rows}") }
+
+// Each time is a day of the month and a time of day.
+fn day_with_stoppage(cause: Str, from: Str, to: Str) -> Text {
+  day_with("2026-03-{from},stoppage began,{cause}\n2026-03-{to},stoppage ended,{cause}\n")
+}
+
+// The first hour on demurrage has a stoppage, whose two rows may spell its cause differently.
+fn day_stopped_by(began: Str, ended: Str) -> Text {
+  day_with("2026-03-29 10:00,stoppage began,{began}\n2026-03-29 11:00,stoppage ended,{ended}\n")
 }
 
 // Returns the last column of each period.
@@ -71,9 +82,9 @@ fn reasons(text: Str) -> List<Text> {
 
 test "rain is the reason with one minute of laytime left, and not with none" {
   charter = least_terms + "excused in laytime = rain"
-  expect reasons(build_statement(day_with_rain("29 09:59", "29 11:00"), charter))
+  expect reasons(build_statement(day_with_stoppage("rain", "29 09:59", "29 11:00"), charter))
     == ["within laytime", "rain", "within laytime", "on demurrage"]
-  expect reasons(build_statement(day_with_rain("29 10:00", "29 11:00"), charter))
+  expect reasons(build_statement(day_with_stoppage("rain", "29 10:00", "29 11:00"), charter))
     == ["within laytime", "on demurrage; rain no longer stops the clock", "on demurrage"]
 }
 
@@ -101,15 +112,10 @@ test "the sum under the amount divides by the rate's own unit" {
 test "a bad log gives its problems, and no statement" with scenarios {
   log = day_in_port.replace("work finished,", "stoppage began,rain")
   with_files(log, least_terms + "not excused = rain", () => {
-    expect run_command("log.csv terms.txt") == CommandResult {
-      exit_code: 1,
-      stderr: """
-        log.csv:3: 'rain' begins here, but never ends
-        log.csv: the event 'work finished' is missing, and the terms stop the clock by it
-        demurrage: no statement was made
-
-        """,
-    }
+    expect run_command("log.csv terms.txt") == refusal(
+      "log.csv:3: 'rain' begins here, but never ends\n"
+        + "log.csv: the event 'work finished' is missing, and the terms stop the clock by it"
+    )
   })
 }
 
@@ -126,11 +132,8 @@ test "an amount that's too large is refused" with scenarios {
     day_in_port,
     least_terms.replace("2400 EUR per day", "90000000000000000 EUR per hour"),
     () => {
-      expect run_command("log.csv terms.txt") == CommandResult {
-        exit_code: 1,
-        stderr: "terms.txt: at this rate, the amount owed is too large to work out\n"
-          + "demurrage: no statement was made\n",
-      }
+      expect run_command("log.csv terms.txt")
+        == refusal("terms.txt: at this rate, the amount owed is too large to work out")
     },
   )
 }
@@ -261,7 +264,7 @@ test "the whole statement is the model's with charges too" (harbor: Harbor, seed
 }
 
 test "a stoppage that began before the clocks changed brings the offsets with it" {
-  log = day_with_rain("29 01:00", "29 05:00").replace("00:00,arrived", "04:00,arrived")
+  log = day_with_stoppage("rain", "29 01:00", "29 05:00").replace("00:00,arrived", "04:00,arrived")
   text = build_statement(log, least_terms.replace("UTC", "Europe/Amsterdam") + "not excused = rain")
   expect text.contains("Sun 2026-03-29 01:00 +01:00  Sun 2026-03-29 05:00 +02:00  rain")
 }
@@ -353,14 +356,14 @@ test "EST isn't taken for a port whose clocks never change" {
 }
 
 test "a cause is the same whether its accent is one character or two" {
-  log = day_with_rain("29 01:00", "29 02:00").replace("rain", "gre\u{300}ve")
+  log = day_with_stoppage("gre\u{300}ve", "29 01:00", "29 02:00")
   charter = least_terms + "excused throughout = gr\u{e8}ve\n"
   expect build_statement(log, charter).contains("AMOUNT OWED: 100.00 EUR\n")
   expect build_statement(log, charter + "not excused = gre\u{300}ve") fails :bad_terms(_)
 }
 
 test "being rained off doesn't stop the clock on demurrage" {
-  log = day_with_rain("29 10:00", "29 12:00").replace("rain", "rained off")
+  log = day_with_stoppage("rained off", "29 10:00", "29 12:00")
   expect build_statement(log, least_terms + "excused throughout = rained off") fails :bad_terms(_)
 }
 
@@ -398,28 +401,24 @@ test "prints each case's statement" with scenarios {
 test "time off that ends before it starts gives no statement" with scenarios {
   charter = least_terms + "time off = 2027-01-11 08:00 to 2027-01-09 12:00\n"
   with_files(case_file("weekend.csv"), charter, () => {
-    expect run_command("log.csv terms.txt") == CommandResult {
-      exit_code: 1,
-      stderr: "terms.txt:6: '2027-01-11 08:00 to 2027-01-09 12:00' doesn't end after it starts\n"
-        + "demurrage: no statement was made\n",
-    }
+    expect run_command("log.csv terms.txt")
+      == refusal("terms.txt:6: '2027-01-11 08:00 to 2027-01-09 12:00' doesn't end after it starts")
   })
 }
 
 test "overtime that the terms don't provide for gives no statement" with scenarios {
   charter = case_file("overtime_excused.terms").replace("overtime = excused\n", "")
   with_files(case_file("overtime_excused.csv"), charter, () => {
-    expect run_command("log.csv terms.txt") == CommandResult {
-      exit_code: 1,
-      stderr: "log.csv:4: the log has overtime, so the terms need 'overtime = excused' or "
-        + "'overtime = counts'\ndemurrage: no statement was made\n",
-    }
+    expect run_command("log.csv terms.txt") == refusal(
+      "log.csv:4: the log has overtime, so the terms need 'overtime = excused' or "
+        + "'overtime = counts'"
+    )
   })
 }
 
 test "a logged stoppage is never cut, or taken for overtime, whatever it's called" {
   cause = each("holiday", "overtime", "time off (daily 00:00 to 12:00)")
-  log = day_with_rain("29 01:00", "29 02:00").replace("rain", cause)
+  log = day_with_stoppage(cause, "29 01:00", "29 02:00")
     + "2026-03-29 00:00,work started,\n"
     + "2026-03-29 00:00,overtime began,\n2026-03-29 12:00,overtime ended,\n"
   charter = least_terms
@@ -505,7 +504,7 @@ test "the help describes --charges" with scenarios {
 }
 
 test "the charges add up to the amount owed, even where their nearest cents wouldn't" {
-  log = day_with_rain("29 11:58", "29 11:59")
+  log = day_with_stoppage("rain", "29 11:58", "29 11:59")
   charter = least_terms.replace("10h", "11h 57m").replace("2400", "1000") + "not excused = rain"
   text = build_statement(log, charter, shows_charges: true)
   expect section(text, "PERIODS").map(row => "{row[49..]}") == [
@@ -527,55 +526,39 @@ test "a stay of no length has no periods, and a total charge of nothing" {
   ]
 }
 
-// With nothing excused, a stay for all of Monday 2026-03-02 owes 840.00 on these seven lines.
-const monday_terms = """
-  barge = Heron
-  time zone = Europe/Amsterdam
-  laytime = 10h
-  rate = 60 EUR per hour
-  clock starts = at arrived
-  clock stops = at departed
-  excused throughout = breakdown
-
-  """
-
-// The rows start on line 3.
-fn monday_log(rows: Str = "") -> Text {
-  "time,event,cause,note\n2026-03-02 00:00,arrived,,\n{rows}2026-03-03 00:00,departed,,\n"
-}
-
-fn refusal(problem: Str) -> CommandResult {
-  CommandResult { exit_code: 1, stderr: "{problem}\ndemurrage: no statement was made\n" }
+fn refusal(problems: Str) -> CommandResult {
+  CommandResult { exit_code: 1, stderr: "{problems}\ndemurrage: no statement was made\n" }
 }
 
 test "ditto marks don't hide a breakdown that has week dates or lone CRs" with scenarios {
-  (date, line_break) = each(("2026-W10-1", "\n"), ("2026-03-02", "\r"))
-  rows = "2026-03-02 11:00,remark,,\"{line_break}"
-    + "{date} 12:00,stoppage began,breakdown,{line_break}"
-    + "{date} 14:00,stoppage ended,breakdown,\"\n"
-  with_files(monday_log(rows), monday_terms, () => {
+  (date, line_break) = each(("2026-W13-7", "\n"), ("2026-03-29", "\r"))
+  log = day_in_port.replace("cause\n", "cause,note\n").replace(",\n", ",,\n")
+    + "2026-03-29 09:00,remark,,\"{line_break}"
+    + "{date} 10:00,stoppage began,breakdown,{line_break}"
+    + "{date} 11:00,stoppage ended,breakdown,\"\n"
+  with_files(log, least_terms + "excused throughout = breakdown", () => {
     expect run_command("log.csv terms.txt") == refusal(
-      "log.csv:3: this note has a line break: look for a stray quote, or put the note on one line"
+      "log.csv:5: this note has a line break: look for a stray quote, or put the note on one line"
     )
   })
 }
 
 test "a comment after a term doesn't excuse a holiday or a strike" with scenarios {
   line = each(
-    "holiday = 2026-03-02 # cancelled",
+    "holiday = 2026-03-29 # cancelled",
     "excused throughout = engine failure # not agreed: lock closure, strike",
   )
-  with_files(monday_log(), monday_terms + line, () => {
+  with_files(day_in_port, least_terms + line, () => {
     expect run_command("log.csv terms.txt") == refusal(
-      "terms.txt:8: this has a # with no digit after it: a comment needs a line of its own"
+      "terms.txt:6: this has a # with no digit after it: a comment needs a line of its own"
     )
   })
 }
 
-test "Sunday afternoon off doesn't excuse Monday" with scenarios {
-  with_files(monday_log(), monday_terms + "time off = Sunday 12:00 to Sunday 00:00", () => {
+test "Sunday afternoon off doesn't excuse the rest of the week" with scenarios {
+  with_files(day_in_port, least_terms + "time off = Sunday 12:00 to Sunday 00:00", () => {
     expect run_command("log.csv terms.txt") == refusal(
-      "terms.txt:8: 'Sunday 12:00 to Sunday 00:00' names one day, but doesn't end after it starts: "
+      "terms.txt:6: 'Sunday 12:00 to Sunday 00:00' names one day, but doesn't end after it starts: "
         + "the end of a day is 24:00"
     )
   })
@@ -590,15 +573,12 @@ test "Saturday's holiday isn't listed for a barge that comes after Sunday first 
 test "a Turkish İ or ı doesn't hide a repeated cause, or weather" with scenarios {
   weather = "can only be excused in laytime: weather and holidays count on demurrage"
   (lines, problem) = each(
-    ("excused throughout = TAMİR\nnot excused = tamir", "9: 'tamir' is listed twice"),
-    ("excused throughout = ARIZA\nnot excused = arıza", "9: 'arıza' is listed twice"),
-    ("excused throughout = RAİN", "8: 'rain' {weather}"),
-    ("excused throughout = raın", "8: 'raın' {weather}"),
+    ("excused throughout = TAMİR\nnot excused = tamir", "7: 'tamir' is listed twice"),
+    ("excused throughout = ARIZA\nnot excused = arıza", "7: 'arıza' is listed twice"),
+    ("excused throughout = RAİN", "6: 'rain' {weather}"),
+    ("excused throughout = raın", "6: 'raın' {weather}"),
   )
-  log = monday_log(
-    "2026-03-02 12:00,stoppage began,TAMİR,\n2026-03-02 14:00,stoppage ended,TAMİR,\n"
-  )
-  with_files(log, monday_terms + lines, () => {
+  with_files(day_stopped_by("TAMİR", "TAMİR"), least_terms + lines, () => {
     expect run_command("log.csv terms.txt") == refusal("terms.txt:{problem}")
   })
 }
@@ -613,10 +593,6 @@ fn in_each_case(text: Str) -> List<Text> {
   ]
 }
 
-fn monday_stopped_by(began: Str, ended: Str) -> Text {
-  monday_log("2026-03-02 12:00,stoppage began,{began},\n2026-03-02 14:00,stoppage ended,{ended},\n")
-}
-
 test "a cause is the same in any case, whichever of Unicode's letters it has, apart from ß" {
   for code in 0..0x2_0000 {
     letter = Char.of(u32(code)) else continue
@@ -624,12 +600,12 @@ test "a cause is the same in any case, whichever of Unicode's letters it has, ap
 
     // Sigma has a form for the end of a word, and an accent may follow any letter.
     cause = unicode.nfd("{letter}\u{323}") + "x{letter}"
-    charter = monday_terms + "excused throughout = {cause}\n"
-    expected = build_statement(monday_stopped_by(cause, cause), charter)
-    expect amount_owed(expected) == 720_00
+    charter = least_terms + "excused throughout = {cause}\n"
+    expected = build_statement(day_stopped_by(cause, cause), charter)
+    expect amount_owed(expected) == 100_00
     for other in Set.of(in_each_case(cause)) {
-      expect build_statement(monday_stopped_by(other, cause), charter) == expected
-      expect build_statement(monday_log(), "{charter}not excused = {other}") fails :bad_terms(_)
+      expect build_statement(day_stopped_by(other, cause), charter) == expected
+      expect build_statement(day_in_port, "{charter}not excused = {other}") fails :bad_terms(_)
     }
   }
 }
@@ -659,18 +635,18 @@ test "a cause is printed as the terms spell it, in lower case" {
     ("Arıza", "ARİZA", "arıza"),
     ("ΠΑΓΟΣ", "παγοσ", "παγος"),
   )
-  text = build_statement(monday_stopped_by(logged, logged), monday_terms + "not excused = {listed}")
+  text = build_statement(day_stopped_by(logged, logged), least_terms + "not excused = {listed}")
   expect section(text, "STOPPAGES AND HOLIDAYS")[1].contains("  {printed}  ")
   expect reasons(text).has("on demurrage; {printed} isn't excused")
 }
 
 test "a name that isn't known is reported once, as its file spells it" with scenarios {
   (log, more_terms, problem) = each(
-    (monday_stopped_by("Yağış", "YAĞIŞ"), "", "log.csv:3: the terms don't list 'yağış' as "),
-    (monday_log("2026-03-02 12:00,Varış,,\n"), "", "log.csv:3: 'varış' isn't an event"),
-    (monday_log(), "Alıcı = Maas", "terms.txt:8: 'alıcı' isn't a term"),
+    (day_stopped_by("Yağış", "YAĞIŞ"), "", "log.csv:3: the terms don't list 'yağış' as "),
+    (day_with("2026-03-29 10:00,Varış,\n"), "", "log.csv:3: 'varış' isn't an event"),
+    (day_in_port, "Alıcı = Maas", "terms.txt:6: 'alıcı' isn't a term"),
   )
-  with_files(log, monday_terms + more_terms, () => {
+  with_files(log, least_terms + more_terms, () => {
     result = run_command("log.csv terms.txt")
     expect result.exit_code == 1 and result.stderr.lines().size == 2
     expect result.stderr.starts_with(problem)
@@ -678,8 +654,8 @@ test "a name that isn't known is reported once, as its file spells it" with scen
 }
 
 test "a cause in capitals that drop its accent is another cause" with scenarios {
-  charter = monday_terms + "excused throughout = βλάβη"
-  with_files(monday_stopped_by("ΒΛΑΒΗ", "ΒΛΑΒΗ"), charter, () => {
+  charter = least_terms + "excused throughout = βλάβη"
+  with_files(day_stopped_by("ΒΛΑΒΗ", "ΒΛΑΒΗ"), charter, () => {
     expect run_command("log.csv terms.txt") == refusal(
       "log.csv:3: the terms don't list 'βλαβη' as excused in laytime, excused throughout or not excused"
     )
@@ -687,7 +663,8 @@ test "a cause in capitals that drop its accent is another cause" with scenarios 
 }
 
 test "a stoppage that never ends isn't taken to last until departure" with scenarios {
-  with_files(monday_log("2026-03-02 12:00,stoppage began,breakdown,\n"), monday_terms, () => {
+  log = day_with("2026-03-29 10:00,stoppage began,breakdown\n")
+  with_files(log, least_terms + "excused throughout = breakdown", () => {
     expect run_command("log.csv terms.txt")
       == refusal("log.csv:3: 'breakdown' begins here, but never ends")
   })
