@@ -1,4 +1,27 @@
+import tzdata
+import zone { Zone }
 import ./input { Problem }
+import ./laytime { Stoppage }
+import ./minutes { Span }
+
+pub fn zone_named(name: Str) -> Zone { tzdata.load(name) else panic("the zone exists") }
+
+pub fn amsterdam() -> Zone { zone_named("Europe/Amsterdam") }
+
+pub fn span_between(from: Str, to: Str, port_zone: Zone) -> Span {
+  Span { from: minutes.parse_time(from, port_zone), to: minutes.parse_time(to, port_zone) }
+}
+
+// Writes its start and its length.
+pub fn describe_span(span: Span, port_zone: Zone) -> Text {
+  start = minutes.format_time(span.from, port_zone, false)
+  "{start} {minutes.format_length(span.to - span.from)}"
+}
+
+// Writes each as its start, its length and its cause.
+pub fn describe_stoppages(stoppages: [Stoppage], port_zone: Zone) -> List<Text> {
+  stoppages.map(stoppage => "{describe_span(stoppage.span(), port_zone)} {stoppage.cause}")
+}
 
 // Writes each problem as its line and its message.
 pub fn listed(problems: [Problem]) -> List<Text> {

@@ -1,18 +1,13 @@
-import tzdata
+import ./helpers { amsterdam, describe_stoppages, span_between, zone_named }
 import ./minutes { Minute }
 
-// Gives each holiday in the stay as its start, its length and its name.
 fn found(lines: [Str], arrived: Str, departed: Str) -> List<Text> {
-  port_zone = tzdata.load("Europe/Amsterdam") else panic("the zone exists")
   var holidays = Holidays.new()
   for line in lines { holidays.add(line) }
 
-  from = minutes.parse_time(arrived, port_zone)
-  to = minutes.parse_time(departed, port_zone)
-  holidays.during(Span { from, to }, port_zone).map(day => {
-    start = minutes.format_time(day.from, port_zone, false)
-    "{start} {minutes.format_length(day.to - day.from)} {day.cause}"
-  })
+  port_zone = amsterdam()
+  stay = span_between(arrived, departed, port_zone)
+  describe_stoppages(holidays.during(stay, port_zone), port_zone)
 }
 
 test "a holiday is a whole day at the port, and a named one on a Sunday appears once" {
@@ -144,7 +139,7 @@ const odd_changes: List<(Text, Text)> = [
 
 test "a holiday is found just when it overlaps the stay, however the clocks change" {
   (name, written) = each(odd_changes)
-  port_zone = tzdata.load(name) else panic("the zone exists")
+  port_zone = zone_named(name)
   change = minutes.parse_time(written, port_zone)
   var holidays = Holidays.new()
   for weekday in Weekday.all { holidays.add("every {weekday.name}") }

@@ -1,22 +1,12 @@
-import tzdata
+import ./helpers { amsterdam, describe_span, span_between }
 
-// Gives each occurrence in the stay as its start and its length.
 fn found(from: Str, to: Str, repeats: Cycle?, arrived: Str, departed: Str) -> List<Text> {
-  port_zone = tzdata.load("Europe/Amsterdam") else panic("the zone exists")
-  hours = Hours {
-    from: minutes.parse_time(from, Zone.new_utc()),
-    to: minutes.parse_time(to, Zone.new_utc()),
-    repeats,
-  }
+  readings = span_between(from, to, Zone.new_utc())
+  hours = Hours { from: readings.from, to: readings.to, repeats }
 
-  stay = Span {
-    from: minutes.parse_time(arrived, port_zone),
-    to: minutes.parse_time(departed, port_zone),
-  }
-
-  hours.during(stay, port_zone).map(span => {
-    "{minutes.format_time(span.from, port_zone, false)} {minutes.format_length(span.to - span.from)}"
-  })
+  port_zone = amsterdam()
+  stay = span_between(arrived, departed, port_zone)
+  hours.during(stay, port_zone).map(span => describe_span(span, port_zone))
 }
 
 test "an occurrence is listed whole if it overlaps the stay, and not if it only touches it" {

@@ -1,8 +1,4 @@
-import tzdata
-
-fn amsterdam() -> Zone {
-  tzdata.load("Europe/Amsterdam") else panic("the zone exists")
-}
+import ./helpers { amsterdam, zone_named }
 
 fn at(text: Str) -> Minute { parse_time(text, amsterdam()) }
 
@@ -51,7 +47,7 @@ test "a time that's typed with a dash after it is never moved on the port's cloc
   to: Hour,
 ) {
   name = each("Europe/Amsterdam", "UTC", "America/Chicago", "America/St_Johns")
-  port_zone = tzdata.load(name) else panic("the zone exists")
+  port_zone = zone_named(name)
   start = "2026-12-24 {from.zero_pad(2)}:00"
   typed = start + each("-", " -", ":00-") + to.zero_pad(2) + each(":00", ":30", "00", "")
   minute = parse_time(typed, port_zone) catch _ { return }
@@ -59,7 +55,7 @@ test "a time that's typed with a dash after it is never moved on the port's cloc
 }
 
 test "a port west of Greenwich can give its own offsets" {
-  chicago = tzdata.load("America/Chicago") else panic("the zone exists")
+  chicago = zone_named("America/Chicago")
   expect parse_time("2026-11-01 01:30-05:00", chicago) == at("2026-11-01 06:30Z")
   expect parse_time("2026-11-01 01:30 -06:00", chicago) == at("2026-11-01 07:30Z")
 }
@@ -82,7 +78,7 @@ test "a repeated reading is its first instant, and a skipped one is the change i
 // These have skipped a day, repeated one, gone back over midnight and had offsets with seconds.
 test "around each change of the clocks, a reading's minute is the first to show it or later" {
   name = each("Pacific/Apia", "America/Juneau", "America/St_Johns", "Africa/Monrovia")
-  port_zone = tzdata.load(name) else panic("the zone exists")
+  port_zone = zone_named(name)
   var since = moment_of(reading("1800-01-01 00:00"))
   while port_zone.next_change(since) is some(change) and time.date(change).year < 2030 {
     since = change

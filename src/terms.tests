@@ -1,4 +1,4 @@
-import ./helpers { least_terms, listed }
+import ./helpers { least_terms, line_breaks, listed }
 import ./laytime { Excuse }
 
 fn problems_in(text: Str) -> List<Text> {
@@ -196,9 +196,9 @@ test "no kind of line break, after any line, loses a term" {
       + "holiday = every Sunday\nnot excused = strike\ncustomer = Maas"
   ).lines().map(line => "{line}")
   at = each(1..12)
-  line_break = each("\r\n", "\r", "\u{b}", "\u{c}", "\u{85}", "\u{2028}", "\u{2029}")
+  line_break = each(line_breaks)
   terms = parse(lines[..at].join("\n") + line_break + lines[at..].join("\n")) catch _ {
-    expect line_break != "\r\n"
+    expect line_break != "\n" and line_break != "\r\n"
     return
   }
 

@@ -1,14 +1,13 @@
-// Gives each occurrence in a stay from Tuesday 2026-12-22 at noon as its start, length and cause.
+import ./helpers { describe_stoppages }
+
+// The stay starts on Tuesday 2026-12-22 at noon.
 fn found(values: [Str], days: Int) -> List<Text> {
   var time_off = TimeOff.new()
   for value in values { time_off.add(value) }
 
   utc = Zone.new_utc()
   arrived = minutes.parse_time("2026-12-22 12:00", utc)
-  time_off.during(Span { from: arrived, to: arrived + days * 1440 }, utc).map(off => {
-    start = minutes.format_time(off.from, utc, false)
-    "{start} {minutes.format_length(off.to - off.from)} {off.cause}"
-  })
+  describe_stoppages(time_off.during(Span { from: arrived, to: arrived + days * 1440 }, utc), utc)
 }
 
 test "time off ends when its end time next comes, or on its date" {
