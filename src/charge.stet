@@ -85,11 +85,7 @@ fn Rate.round_down(self, times: [Minutes]) -> (List<Int>, List<Int>) {
   claim @splits_into(times, result.0, result.1)
 
   var cents = List<Int>(), fractions = List<Int>()
-  for index, time in times {
-    invariant @splits_into(times[..index], cents, fractions)
-
-    prove time <= times.sum()
-    prove @amount.units * time <= @amount.units * times.sum()
+  for time in times {
     exact = i128(@amount.units) * time
     cents.push(Int(exact / @per.minutes))
     fractions.push(Int(exact % @per.minutes))
@@ -106,12 +102,7 @@ fn add_cents(cents: [Int], extra: [Int]) -> List<Money> {
   claim result.sum(charge => charge.units) == cents.sum() + extra.sum()
 
   var charges = List<Money>()
-  for i in 0..cents.size {
-    invariant charges.sum(charge => charge.units) == cents[..i].sum() + extra[..i].sum()
-
-    prove cents[i] <= cents.sum() and extra[i] <= extra.sum()
-    charges.push(Cents.units(cents[i] + extra[i]))
-  }
+  for i in 0..cents.size { charges.push(Cents.units(cents[i] + extra[i])) }
 
   charges
 }

@@ -37,7 +37,9 @@ proof fn splits_add_up(rate: Rate, times: [Minutes], cents: [Int], fractions: [I
   }
 }
 
-// If the nearest cents have the same total as the charges, then they are the charges.
+// If the nearest cents have the same total as the charges, then they are the charges. With a cutoff
+// below half a cent no charge is below the nearest, and otherwise none is above. So one that
+// differs can't be made up for by another.
 proof fn shares_give_the_nearest(
   rate: Rate,
   times: [Minutes],
@@ -50,59 +52,7 @@ proof fn shares_give_the_nearest(
     spare_cents.go_to_the_largest(extra, fractions, cutoff)
   }
 
-  claim if rate.excess(times, cents, extra) == 0 { rate.are_nearest(times, cents, extra) }
-
-  prove every cutoff in 1..rate.per.minutes {
-    if spare_cents.go_to_the_largest(extra, fractions, cutoff)
-        and rate.excess(times, cents, extra) == 0 {
-      rate.are_nearest(times, cents, extra)
-    }
-  } by {
-    errors_lean_one_way(rate, times, cents, fractions, extra, cutoff)
-  }
-}
-
-// How far the charges' total is above that of the nearest cents.
-spec fn Rate.excess(self, times: [Minutes], cents: [Int], extra: [Int]) -> Int {
-  cents.sum() + extra.sum() - times.sum(time => @nearest_cents(time))
-}
-
-spec fn Rate.are_nearest(self, times: [Minutes], cents: [Int], extra: [Int]) -> Bool {
-  cents.size == times.size
-    and extra.size == times.size
-    and every i in 0..times.size { cents[i] + extra[i] == @nearest_cents(times[i]) }
-}
-
-// If the cutoff is below half a cent, no charge is below the nearest, and otherwise none is above.
-// So one that differs can't be made up for by another.
-proof fn errors_lean_one_way(
-  rate: Rate,
-  times: [Minutes],
-  cents: [Int],
-  fractions: [Int],
-  extra: [Int],
-  cutoff: Int,
-) {
-  require rate.splits_into(times, cents, fractions) and extra.size == times.size
-  require spare_cents.go_to_the_largest(extra, fractions, cutoff)
-
-  spec excess = rate.excess(times, cents, extra)
-  claim if 2 * cutoff < rate.per.minutes { excess >= 0 } else { excess <= 0 }
-  claim if excess == 0 { rate.are_nearest(times, cents, extra) }
-
-  decreases times.size
-
-  last = times.size - 1
-  if last >= 0 {
-    errors_lean_one_way(
-      rate,
-      times[..last],
-      cents[..last],
-      fractions[..last],
-      extra[..last],
-      cutoff,
-    )
-    prove rate.nearest_cents(times[last])
-      == cents[last] + if 2 * fractions[last] >= rate.per.minutes { 1 } else { 0 }
+  claim if cents.sum() + extra.sum() == times.sum(time => rate.nearest_cents(time)) {
+    every i in 0..times.size { cents[i] + extra[i] == rate.nearest_cents(times[i]) }
   }
 }

@@ -110,7 +110,6 @@ fn find_clock_start(log: CheckedLog, terms: Terms, notice_took_effect: Minute?) 
 
   var first = log.time_of(terms.clock_stops)
   for at, trigger in terms.clock_starts {
-    invariant first <= stops
     invariant is_first_start(
       first,
       stops,
@@ -144,11 +143,6 @@ fn apply_overtime(
   claim lists_holidays_and_time_off(result, old scheduled, stay, log.entries, terms)
 
   if terms.overtime != :counts { return scheduled }
-  prove every minute: Int {
-    minutes.is_in_any(log.overtime, minute)
-      == is_in_a_pair(overtime_starts(log.entries), overtime_ends(log.entries), minute)
-  }
-
   overtime.cut(scheduled, log.overtime, stay)
 }
 

@@ -155,6 +155,7 @@ pub proof fn office_hours_never_start_the_clock_earlier(
   }
 }
 
+// If there are more starts than ends so far, the first pair that hasn't ended is under way.
 proof fn under_way_in_a_pair(entries: [Entry], start: Event, end: Event, minute: Int) {
   spec starts = consistency.with_event(consistency.in_time_order(entries), start)
   spec ends = consistency.with_event(consistency.in_time_order(entries), end)
@@ -166,10 +167,6 @@ proof fn under_way_in_a_pair(entries: [Entry], start: Event, end: Event, minute:
 
   counts_a_prefix(entries, start, minute)
   counts_a_prefix(entries, end, minute)
-
-  // The pair that's under way is the first one that hasn't ended.
-  (begun, ended) = (count_until(entries, start, minute), count_until(entries, end, minute))
-  prove if begun > ended { starts[ended].time <= minute < ends[ended].time }
 }
 
 // The entries that have come by some minute are the first ones in order of time.

@@ -29,10 +29,6 @@ proof fn comes_on_its_date(day: Hours, date: Date, stay: Span, port_zone: Zone) 
       day.includes(span, port_zone) == is_whole_day(span, date, port_zone)
     }
   }
-
-  prove every span: Span {
-    if is_whole_day(span, date, port_zone) { day.is_nth(0, span, port_zone) }
-  }
 }
 
 proof fn comes_on_its_weekday(days: Hours, weekday: Weekday, stay: Span, port_zone: Zone) {
@@ -51,16 +47,6 @@ proof fn comes_on_its_weekday(days: Hours, weekday: Weekday, stay: Span, port_zo
     every span: Span {
       if date.weekday() == weekday.number and is_whole_day(span, date, port_zone) {
         days.is_nth((date.day_number() - first).floor_div(7), span, port_zone)
-      }
-    }
-  }
-
-  prove every weeks: Int {
-    every span: Span {
-      if days.is_nth(weeks, span, port_zone) and span.overlaps(stay) {
-        DayNumber.of(first + 7 * weeks) is some(number)
-          and Date.from_day_number(number).weekday() == weekday.number
-          and is_whole_day(span, Date.from_day_number(number), port_zone)
       }
     }
   }

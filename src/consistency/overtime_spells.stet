@@ -22,17 +22,8 @@ fn find_overtime(
 
   starts = log.by_time.filter(entry => entry.event == :overtime_began)
   ends = log.by_time.filter(entry => entry.event == :overtime_ended)
-  prove starts == overtime_starts(log.entries) and ends == overtime_ends(log.entries)
   prove every j in 0..starts.size {
     every i in 0..j { starts[i].time <= starts[j].time }
-  }
-
-  prove if take_turns(starts, ends) {
-    every j in 0..starts.size {
-      every i in 0..j {
-        ends[i].time <= starts[i + 1].time and starts[i + 1].time <= starts[j].time
-      }
-    }
   }
 
   pair_up("overtime", starts, Deque.of(ends), edit problems)

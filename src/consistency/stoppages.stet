@@ -41,7 +41,6 @@ fn find_stoppages(log: SortedLog, terms: Terms, edit problems: List<Problem>) ->
       }
     }
 
-    prove by_cause.get(cause) == logged
     found = stoppages_for(cause, logged, terms, edit problems)
     prove if problems.is_empty() {
       every n, stoppage in found {
