@@ -24,7 +24,7 @@ Options is cli.Cli { log as "LOG", terms as "TERMS" }
 pub type Refusal = bad_log(Rejected) | bad_terms(Rejected)
 
 // Makes the statement from the text of the two files.
-pub fn build_statement(log_text: Str, terms_text: Str, shows_charges: Bool = false) -> Text {
+fn build_statement(log_text: Str, terms_text: Str, shows_charges: Bool = false) -> Text {
   // Whatever the two files are read as, the bill is for the minutes counted beyond the allowance.
   claim if succeeds {
     terms.parse(terms_text) returns charter

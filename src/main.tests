@@ -3,6 +3,11 @@ import server/scenarios { CommandResult, run_command, start_command }
 import ./helpers { least_terms }
 import ./end_to_end/support { case_file, day_in_port, with_files }
 
+// Lets the tests in end_to_end/ make a statement without starting a machine.
+pub fn statement_of(log: Str, charter: Str, shows_charges: Bool = false) -> Text {
+  build_statement(log, charter, shows_charges)
+}
+
 const example_log: [u8] = embed "../example/log.csv"
 const example_terms: [u8] = embed "../example/terms.txt"
 const example_statement: [u8] = embed "../example/statement.txt"

@@ -1,7 +1,7 @@
 // The column that --charges adds.
 import server/scenarios { CommandResult, run_command }
 import ../helpers { least_terms }
-import ../main { build_statement }
+import ../main { statement_of }
 import ./support { case_file, day_in_port, day_with_stoppage, section, with_files }
 
 test "prints each case's charges, wherever the option comes" with scenarios {
@@ -25,7 +25,7 @@ test "prints each case's charges, wherever the option comes" with scenarios {
 test "the charges add up to the amount owed, even where their nearest cents wouldn't" {
   log = day_with_stoppage("rain", "29 11:58", "29 11:59")
   charter = least_terms.replace("10h", "11h 57m").replace("2400", "1000") + "not excused = rain"
-  text = build_statement(log, charter, shows_charges: true)
+  text = statement_of(log, charter, shows_charges: true)
   expect section(text, "PERIODS").map(row => "{row[49..]}") == [
     "Status   Laytime  Demurrage  Excused  Charge (EUR)  Reason",
     "counted    11:57                                    within laytime",
@@ -38,7 +38,7 @@ test "the charges add up to the amount owed, even where their nearest cents woul
 }
 
 test "a stay of no length has no periods, and a total charge of nothing" {
-  text = build_statement(day_in_port.replace("12:00", "00:00"), least_terms, shows_charges: true)
+  text = statement_of(day_in_port.replace("12:00", "00:00"), least_terms, shows_charges: true)
   expect section(text, "PERIODS") == [
     "No.  From  To  Status  Laytime  Demurrage  Excused  Charge (EUR)  Reason",
     "               Total      0:00       0:00     0:00          0.00",

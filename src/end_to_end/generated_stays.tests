@@ -1,7 +1,7 @@
 // Stays that are made up at random, and checked against a separate count of their time.
 import random
 import ../helpers { least_terms }
-import ../main { build_statement }
+import ../main { statement_of }
 import ../model { Harbor, Voyage }
 import ./support { amount_owed, section }
 
@@ -34,7 +34,7 @@ test "the other party can check every printed line against the log" (
       .replace("at arrived", "2h after notice given")
     + "holiday = every Sunday\nexcused in laytime = rain\nexcused throughout = breakdown\n"
     + "not excused = no trucks"
-  text = build_statement(log, charter)
+  text = statement_of(log, charter)
 
   rows = section(text, "PERIODS")
   var hour = arrived, counted = 0
@@ -82,7 +82,7 @@ test "the whole statement is the one that a model works out a minute at a time" 
   seed: u64,
 ) {
   voyage = Voyage.new(harbor, seed)
-  text = build_statement(shuffled_log(voyage.log_rows(), seed), voyage.terms_text())
+  text = statement_of(shuffled_log(voyage.log_rows(), seed), voyage.terms_text())
   expect text == voyage.statement()
 }
 
@@ -91,14 +91,14 @@ test "the whole statement is the model's under a charter with working hours too"
   seed: u64,
 ) {
   voyage = Voyage.new(harbor, seed).with_working_hours(seed)
-  text = build_statement(shuffled_log(voyage.log_rows(), seed), voyage.terms_text())
+  text = statement_of(shuffled_log(voyage.log_rows(), seed), voyage.terms_text())
   expect text == voyage.statement()
 }
 
 test "the whole statement is the model's with charges too" (harbor: Harbor, seed: u64) {
   voyage = Voyage.new(harbor, seed).with_working_hours(seed)
   log = shuffled_log(voyage.log_rows(), seed)
-  expect build_statement(log, voyage.terms_text(), shows_charges: true)
+  expect statement_of(log, voyage.terms_text(), shows_charges: true)
     == voyage.statement(with_charges: true)
 }
 
@@ -109,17 +109,17 @@ test "losing or repeating a row never gives a statement, unless it's one that no
   voyage = Voyage.new(harbor, seed)
   (rows, charter) = (voyage.log_rows(), voyage.terms_text())
   for index, row in rows {
-    expect build_statement(shuffled_log(rows + [row], seed), charter) fails :bad_log(_)
+    expect statement_of(shuffled_log(rows + [row], seed), charter) fails :bad_log(_)
 
     var fewer = copy rows
     fewer.remove(index)
     event = row.split(',').list()[1]
     if event is "notice given" | "berthed" | "work started" | "work finished"
         and not charter.contains(event) {
-      expect build_statement(shuffled_log(fewer, seed), charter).cut_text("STOPPAGES").1
+      expect statement_of(shuffled_log(fewer, seed), charter).cut_text("STOPPAGES").1
         == voyage.statement().cut_text("STOPPAGES").1
     } else {
-      expect build_statement(shuffled_log(fewer, seed), charter) fails :bad_log(_)
+      expect statement_of(shuffled_log(fewer, seed), charter) fails :bad_log(_)
     }
   }
 }
@@ -135,8 +135,8 @@ test "losing or repeating a row of overtime, or of the work around it, never giv
     if not (row.contains("overtime") or row.contains("work")) { continue }
     var fewer = copy rows
     fewer.remove(index)
-    expect build_statement(shuffled_log(fewer, seed), charter) fails :bad_log(_)
-    expect build_statement(shuffled_log(rows + [row], seed), charter) fails :bad_log(_)
+    expect statement_of(shuffled_log(fewer, seed), charter) fails :bad_log(_)
+    expect statement_of(shuffled_log(rows + [row], seed), charter) fails :bad_log(_)
   }
 }
 
@@ -146,9 +146,8 @@ test "logging overtime never lowers the bill, and changes nothing if it's excuse
 ) {
   voyage = Voyage.new(harbor, seed).with_working_hours(seed)
   (rows, charter) = (voyage.log_rows(), voyage.terms_text())
-  worked = build_statement(shuffled_log(rows, seed), charter)
-  idle =
-    build_statement(shuffled_log(rows.filter(row => not row.contains("overtime")), seed), charter)
+  worked = statement_of(shuffled_log(rows, seed), charter)
+  idle = statement_of(shuffled_log(rows.filter(row => not row.contains("overtime")), seed), charter)
   expect amount_owed(worked) >= amount_owed(idle)
   if not charter.contains("overtime = counts") { expect worked == idle }
 }
@@ -167,6 +166,6 @@ test "I, i, İ and ı are one letter wherever case doesn't matter" (harbor: Harb
   var rng = random.new(seed)
   log = with_any_i(shuffled_log(voyage.log_rows(), seed), edit rng)
   charter = with_any_i(voyage.terms_text().replace(harbor.zone_name, "ZONE"), edit rng)
-  text = build_statement(log, charter.replace("ZONE", harbor.zone_name))
+  text = statement_of(log, charter.replace("ZONE", harbor.zone_name))
   expect text.replace("ı", "i") == voyage.statement()
 }

@@ -1,7 +1,7 @@
 // Logs and terms that get no statement.
 import server/scenarios { run_command }
 import ../helpers { least_terms }
-import ../main { build_statement }
+import ../main { statement_of }
 import ./support { day_in_port, day_with, refusal, with_files }
 
 test "a bad log gives its problems, and no statement" with scenarios {
@@ -24,7 +24,7 @@ test "a stoppage that never ends isn't taken to last until departure" with scena
 
 test "a range of times isn't billed as a time in another zone" {
   log = day_in_port.replace("00:00,arrived", "00:00-02:00,arrived")
-  expect build_statement(log, least_terms) fails :bad_log(_)
+  expect statement_of(log, least_terms) fails :bad_log(_)
 }
 
 test "ditto marks in the notes don't lose the stoppage between them" {
@@ -37,7 +37,7 @@ test "ditto marks in the notes don't lose the stoppage between them" {
     2026-03-29 12:00,work finished,,
     2026-03-29 12:00,departed,,
     """
-  expect build_statement(log, least_terms + "excused in laytime = rain") fails :bad_log(_)
+  expect statement_of(log, least_terms + "excused in laytime = rain") fails :bad_log(_)
 }
 
 test "ditto marks don't hide a breakdown that has week dates or lone CRs" with scenarios {
@@ -55,7 +55,7 @@ test "ditto marks don't hide a breakdown that has week dates or lone CRs" with s
 
 test "terms that can't start the clock before it stops give no statement" {
   charter = least_terms.replace("at arrived", "at work finished")
-  expect build_statement(day_in_port, charter) fails :bad_terms(_)
+  expect statement_of(day_in_port, charter) fails :bad_terms(_)
 }
 
 test "a comment after a term doesn't excuse a holiday or a strike" with scenarios {

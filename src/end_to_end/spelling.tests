@@ -2,7 +2,7 @@
 import unicode
 import server/scenarios { run_command }
 import ../helpers { least_terms }
-import ../main { build_statement }
+import ../main { statement_of }
 import ./support {
   amount_owed, day_in_port, day_stopped_by, day_with, day_with_stoppage, reasons, refusal, section,
   with_files,
@@ -15,7 +15,7 @@ test "a cause is printed as the terms spell it, in lower case" {
     ("Arıza", "ARİZA", "arıza"),
     ("ΠΑΓΟΣ", "παγοσ", "παγος"),
   )
-  text = build_statement(day_stopped_by(logged, logged), least_terms + "not excused = {listed}")
+  text = statement_of(day_stopped_by(logged, logged), least_terms + "not excused = {listed}")
   expect section(text, "STOPPAGES AND HOLIDAYS")[1].contains("  {printed}  ")
   expect reasons(text).has("on demurrage; {printed} isn't excused")
 }
@@ -36,8 +36,8 @@ test "a name that isn't known is reported once, as its file spells it" with scen
 test "a cause is the same whether its accent is one character or two" {
   log = day_with_stoppage("gre\u{300}ve", "29 01:00", "29 02:00")
   charter = least_terms + "excused throughout = gr\u{e8}ve\n"
-  expect build_statement(log, charter).contains("AMOUNT OWED: 100.00 EUR\n")
-  expect build_statement(log, charter + "not excused = gre\u{300}ve") fails :bad_terms(_)
+  expect statement_of(log, charter).contains("AMOUNT OWED: 100.00 EUR\n")
+  expect statement_of(log, charter + "not excused = gre\u{300}ve") fails :bad_terms(_)
 }
 
 test "a cause in capitals that drop its accent is another cause" with scenarios {
@@ -51,7 +51,7 @@ test "a cause in capitals that drop its accent is another cause" with scenarios 
 
 test "being rained off doesn't stop the clock on demurrage" {
   log = day_with_stoppage("rained off", "29 10:00", "29 12:00")
-  expect build_statement(log, least_terms + "excused throughout = rained off") fails :bad_terms(_)
+  expect statement_of(log, least_terms + "excused throughout = rained off") fails :bad_terms(_)
 }
 
 test "a Turkish İ or ı doesn't hide a repeated cause, or weather" with scenarios {
@@ -85,11 +85,11 @@ test "a cause is the same in any case, whichever of Unicode's letters it has, ap
     // Sigma has a form for the end of a word, and an accent may follow any letter.
     cause = unicode.nfd("{letter}\u{323}") + "x{letter}"
     charter = least_terms + "excused throughout = {cause}\n"
-    expected = build_statement(day_stopped_by(cause, cause), charter)
+    expected = statement_of(day_stopped_by(cause, cause), charter)
     expect amount_owed(expected) == 100_00
     for other in Set.of(in_each_case(cause)) {
-      expect build_statement(day_stopped_by(other, cause), charter) == expected
-      expect build_statement(day_in_port, "{charter}not excused = {other}") fails :bad_terms(_)
+      expect statement_of(day_stopped_by(other, cause), charter) == expected
+      expect statement_of(day_in_port, "{charter}not excused = {other}") fails :bad_terms(_)
     }
   }
 }

@@ -1,7 +1,7 @@
 // Time off, overtime and office hours.
 import server/scenarios { run_command }
 import ../helpers { least_terms }
-import ../main { build_statement }
+import ../main { statement_of }
 import ./support { case_file, day_in_port, day_with_stoppage, refusal, section, with_files }
 
 test "time off that ends before it starts gives no statement" with scenarios {
@@ -39,7 +39,7 @@ test "a logged stoppage is never cut, or taken for overtime, whatever it's calle
   charter = least_terms
     + "holiday = 2026-03-29\ntime off = daily 00:00 to 12:00\n"
     + "overtime = counts\nexcused in laytime = {cause}"
-  expect build_statement(log, charter).contains("AMOUNT OWED: 100.00 EUR\n")
+  expect statement_of(log, charter).contains("AMOUNT OWED: 100.00 EUR\n")
 }
 
 // Notice is given at 01:00 on a Sunday. Work goes on, as overtime, from 02:00 to departure at noon.
@@ -48,7 +48,7 @@ fn with_notice(more_terms: Str) -> Text {
     + "2026-03-29 01:00,notice given,\n2026-03-29 02:00,work started,\n"
     + "2026-03-29 02:00,overtime began,\n2026-03-29 12:00,overtime ended,\n"
   charter = least_terms.replace("10h", "0m").replace("at arrived", "1h after notice given")
-  build_statement(log, "{charter}overtime = counts\n{more_terms}")
+  statement_of(log, "{charter}overtime = counts\n{more_terms}")
 }
 
 test "notice waits for office hours, and for time off to end even if it's worked" {
