@@ -33,10 +33,10 @@ These are the ones that neither SPEC.md nor README.md gives.
 ### Stoppages and overtime
 - A stoppage must end before the same cause begins again, so two breakdowns at once need two causes.
 - Only the part of a stoppage that's inside the stay matters. One that's wholly outside is listed
-  as such. One may run past departure, so a mistyped end date excuses the rest of the stay.
+  as such.
 - Rain that starts at the very minute that laytime runs out counts, since no laytime remains.
-- `excused throughout` refuses a cause that has a common English word for weather or a holiday
-  anywhere in it, such as rained, windy or Sunday.
+- A word for weather or a holiday is recognized anywhere in a cause, and in forms such as rained,
+  windy or Sundays.
 - `excused throughout` accepts a cause named "time off" or "night", since some charters excuse those
   hours on demurrage. It's a logged stoppage like any other, so it applies through overtime too.
 - Even overtime of no length needs `work started`, `work finished` and an `overtime` term.
@@ -53,7 +53,7 @@ These are the ones that neither SPEC.md nor README.md gives.
 - A day that's given as a holiday twice is one holiday. It takes the name of its last dated line.
 - A holiday's name is refused if it looks like a time, a second date or a length: if it has a colon, a
   word such as half, noon, from, to or every, or a number other than its own day, its year or a feast's
-  "day 2". Any other words, even "and Boxing Day", are only its name.
+  "day 2". Any other words are accepted.
 - Time off that's given twice counts once, but two values for the same hours, such as `to 24:00` and
   `to 00:00`, are both listed.
 - Time off is refused if it starts and ends at the same time of its day or week. So are dated time
@@ -66,13 +66,11 @@ These are the ones that neither SPEC.md nor README.md gives.
 - Times must be on a whole minute, in the years 1 to 9998, and that includes dated time off. `24:00`
   is the end of its day in the log too.
 - `06:00-08:00` looks like a range, so an offset with a minus sign must be the port's own, unless the
-  time is written with a T, as in `2026-12-24T06:00-08:00`. Any other offset is taken as given,
-  even if it isn't the port's.
+  time is written with a T, as in `2026-12-24T06:00-08:00`. Any other offset is accepted.
 
 ### Money
 - A currency is three capitals, and always has two decimals.
 - If periods have the same fraction of a cent and only some can be rounded up, the earlier ones are.
-  The statement doesn't remark on that.
 
 ### Reading the files
 - Case and spacing don't matter in events, causes, columns or the names of terms. Letters with the

@@ -1,30 +1,44 @@
 # demurrage
 
-Turns a port's event log and a barge's charter terms into a statement. It divides the stay into
-periods, marks each one counted or excused with its reason, and ends with the amount owed.
+This command works out what a customer owes for keeping a hired barge in port too long. The contract
+of hire, called a charter, allows some time for loading and unloading, which is the **laytime**. Once
+that's used up, the customer pays for the extra time, and that charge is **demurrage**. The charter
+also says when the clock starts, and what stops it, such as rain, a holiday or a breakdown.
+
+You give the command the port's log of events and the charter's terms. It prints a statement that
+divides the stay into periods, marks each one counted or excused with its reason, and ends with the
+amount owed.
+
+## Making a statement
+In this folder, build the program once, and then run it on a log and its terms:
 
     stet release -o out/demurrage
     out/demurrage example/log.csv example/terms.txt
 
-That prints [example/statement.txt](example/statement.txt). If an event or a term is missing or
-contradictory, it prints the problems with their files and lines instead, and exits with 1. It exits
-with 2 for a wrong command line or a file that it can't read. Both files are UTF-8.
+That prints [example/statement.txt](example/statement.txt). The barge went 51 hours and 15 minutes over
+its laytime, so the statement ends with these lines:
 
-## What each period costs
+    AMOUNT OWED: 5,338.54 EUR
+    3,075 minutes x 2,500.00 EUR / 1,440, rounded to two decimals with a half going up
+
+| Exit code | What happened |
+|-|-|
+| 0 | The whole statement was printed. |
+| 1 | A file was refused, as when an event or a term is missing or contradictory. The problems are printed with their files and lines, and there's no statement. |
+| 2 | The command line is wrong, or a file can't be read. Both files must be UTF-8. |
+| 3 | The statement couldn't be written in full, as on a full disk. Don't use what was written. |
+
+To see what each period costs, add `--charges` before or after the files:
+
     out/demurrage --charges example/log.csv example/terms.txt
 
-`--charges` may come before or after the files. It adds a column such as `Charge (EUR)` to the periods,
-and changes nothing else. A period on demurrage shows what its time costs at the charter's rate, and
-every other period leaves it blank. The column adds up to its total, which is the amount owed.
-
-Each charge is to the nearest cent, unless those wouldn't add up to the amount owed, which is rounded
-only once. Then the charges nearest to half a cent are rounded the other way, as few as it takes. So a
-charge can be one cent from a calculator's: at 1,000.00 a day, three periods of a minute each show
-0.70, 0.69 and 0.69, for a total of 2.08.
+That adds a column such as `Charge (EUR)`, which is blank unless the period is on demurrage, and adds
+up to the amount owed. Each charge is to the nearest cent, unless those wouldn't add up. Then the
+charges nearest to half a cent are rounded the other way, as few as it takes.
 
 ## The log
-A CSV file for one stay, such as [example/log.csv](example/log.csv). Its columns are `time`, `event`
-and optionally `cause` and `note`. Rows may be in any order.
+The log is a CSV file for one stay, such as [example/log.csv](example/log.csv). Its columns are `time`,
+`event` and optionally `cause` and `note`. Rows may be in any order.
 
 - **time** is on the port's clocks, as in `2026-12-24 06:30`, or has an offset, as in
   `2026-10-25 02:30+01:00`. In the hour that repeats when the clocks go back, it needs one. A range,
@@ -41,10 +55,10 @@ and optionally `cause` and `note`. Rows may be in any order.
   them. A quoted note may hold commas and doubled quotes.
 
 ## The terms
-Lines of `name = value`, such as [example/terms.txt](example/terms.txt). A line that starts with `#`
-is a comment. A comment needs a line of its own: a term is refused if it has a `#` that isn't directly
-followed by a digit. So `crane #2` is a fair name. The first five terms are required, and the last six
-may be repeated.
+The terms are lines of `name = value`, as in [example/terms.txt](example/terms.txt). A line that starts
+with `#` is a comment. A comment needs a line of its own: a term is refused if it has a `#` that isn't
+directly followed by a digit. So `crane #2` is a fair name. The first five terms are required, and the
+last six may be repeated.
 
 | Name | Value |
 |-|-|
@@ -60,11 +74,8 @@ may be repeated.
 | `time off` | `daily 18:00 to 06:00`, `Saturday 12:00 to Monday 08:00` or `2026-12-24 12:00 to 2026-12-27 06:00`. It's excused as a holiday is |
 | `office hours` | when notice is accepted, such as `Monday to Friday 08:00 to 17:00` or `Saturday 08:00 to 12:00`. The days may wrap, as in `Sunday to Thursday` |
 | `excused in laytime` | causes that stop the clock only while laytime remains, such as `rain, fog`. Weather goes here |
-| `excused throughout` | causes that stop it on demurrage too, such as `barge breakdown` |
+| `excused throughout` | causes that stop it on demurrage too, such as `barge breakdown`. Common words for weather and holidays are refused |
 | `not excused` | causes that never stop it |
-
-Weather is recognized only from a list of English words. `excused throughout` refuses those, but it
-accepts other names for weather, such as `regen` or `heat`, which then stop the clock on demurrage.
 
 - **Case** doesn't matter in a cause, in either file, though ß isn't SS. Wherever case doesn't matter,
   I, i, İ and ı are one letter, so the terms can't list two causes that differ only in those. The
@@ -81,96 +92,55 @@ accepts other names for weather, such as `regen` or `heat`, which then stop the 
   time off, worked or not. The closing minute is outside them. `clock starts` measures from that
   minute, and if none comes before departure, notice doesn't start the clock.
 
-[test/cases](test/cases) has a log, terms and a statement for each of these.
+[test/cases](test/cases) has more logs and terms, with their statements.
 
 Time is counted in whole minutes. Demurrage is charged by the minute, and rounded once, on the total,
 to two decimals with a half going up. The zones' rules are built in, so rebuild with a newer
 toolchain if the port's country changes its clock rules.
 
-## What's proved, and what's tested
-The proofs begin once the two files have been read into events and terms, and end at the periods,
-the totals, the charges and the printed amount. They cover every run that doesn't crash or run out
-of memory. They take the port's clocks on trust: turning a date or a time there into an instant, and
-back, is only tested.
+## Inputs that can give a surprising bill
+Each of these gets a statement with no warning, so check for them before you send one.
 
-**Proved of the log:**
-- Once its rows are read, a log is refused for these reasons, and no others:
-  - An event that's needed is missing.
-  - One of the six events that come once is repeated or out of order.
-  - The starts and ends of a cause, or of overtime, don't take turns.
-  - The terms don't list a cause.
-  - There's overtime outside the work, or with no `overtime` term.
-- The stay runs from the logged arrival to the logged departure, and has the terms' laytime.
+- **If the clock never starts, nothing is owed.** That happens if it starts by notice, and the barge
+  leaves before the office next opens. Time off that's typed backward, as `daily 06:00 to 18:00`, can
+  keep the office shut for every stay.
+- **A stoppage may reach far outside the stay,** so one mistyped date can excuse most or all of it.
+- **Weather and holidays are recognized only from a list of English words.** `excused throughout`
+  accepts `heat`, `regen` or `Good Friday`, which then stop the clock on demurrage. It also refuses
+  `barge ice damage`, though that's a breakdown.
+- **A holiday's name doesn't change what it excuses.** With `p.m. only`, `two-day holiday` or
+  `(not observed)` after its date, it still excuses that one whole day.
+- **An offset that's accepted is taken as given.** In Amsterdam in summer, `06:00+01:00` is 07:00. In
+  Chicago in winter, the range `04:00-06:00` is read as 04:00 with the port's own offset.
+- **Equal periods can differ by a cent.** At 1,000.00 a day, three periods of a minute each show 0.70,
+  0.69 and 0.69, for a total of 2.08. The statement doesn't say why.
+- **A stay's length has no limit.** A departure in 3026 is billed for a thousand years, and its
+  statement can run to hundreds of megabytes.
+- **Joining two files of terms can lose a term,** if the first has no final line break.
+  `port = Rotterdamholiday = 2026-03-02` is just a port's name, and a term that's joined to a comment
+  leaves no trace.
+- **`time zone = Greenwich` has no summer time.** A port on the Thames needs `Europe/London`.
 
-**Proved of the clock:**
-- It stops at the event that the terms name. It starts at the earliest of the starts that they give,
-  and a start by notice is measured from when notice took effect.
-- Accepted terms start it by at least one event that comes before the one that stops it. It may still
-  never run, if a delay outlasts the work or notice takes effect too late. Then nothing is owed.
-- Without office hours, notice takes effect when it's given. With them, it waits for the first minute
-  before departure that's in those hours and in no holiday or time off, worked or not.
-- Adding office hours to terms that have none never starts the clock earlier.
+## What's proved, and what's only tested
+The proofs begin once the two files have been read, and cover every run that doesn't crash or run out
+of memory. These things are proved:
 
-**Proved of what's excused:**
-- Every logged stoppage applies from its start to its end, whatever the order of the rows, and is
-  excused as the terms say. Nothing else stops the clock but holidays and time off.
-- Holidays and time off are excused only while laytime remains.
-- Every holiday and occurrence of time off that overlaps the stay applies, and no other. Each holiday
-  is a whole day that the terms name.
-- Every minute of a holiday that's in the stay has its excuse, unless it's in overtime that counts.
-- Overtime that counts takes away only a holiday's or time off's excuse, in just the minutes worked.
-  The same log never has less demurrage under `counts` than under `excused`.
-- No cause that's recognized as weather is excused throughout. Recognizing one is only tested.
+- A log whose rows were read is refused just when its events are missing, repeated, out of order or
+  unpaired, or the terms don't provide for one of its causes or its overtime.
+- The stay, the clock's start and stop, and each minute's excuses are those that the log and the terms
+  give. Counting overtime never lowers the bill, and adding office hours to terms that have none
+  never starts the clock earlier.
+- The periods cover the stay with no gap or overlap, and add up to the totals. Each is counted or
+  excused as it would be a minute at a time, so no minute is deducted twice.
+- There's no demurrage until all the laytime is used. After that, holidays, time off and causes that
+  are recognized as weather no longer stop the clock.
+- The `AMOUNT OWED` line has the time on demurrage at the terms' rate, to the nearest cent. Only periods
+  on demurrage have charges, which add up to that amount and are each within a cent of the exact cost.
+- Accepted files get a statement unless the amount is too large to hold, and refused ones get none.
+  Given two files and no `--help`, the command exits with 0 only after printing their whole statement.
 
-**Proved of the periods:**
-- They run from arrival to departure with no gap or overlap, and add up to the totals.
-- Each is laytime, demurrage or excused just as it would be if you went through the stay a minute at
-  a time.
-- Between the clock's start and its stop, a period's reasons are just the stoppages, holidays and time
-  off that are in force, and each lasts for all of it. It's excused just when one of them stops the
-  clock.
-- There's no demurrage until all the laytime is used. No minute is counted before the clock starts,
-  after it stops, or during a stoppage that's excused throughout.
-- Once laytime is used, a stoppage that's excused only in laytime no longer stops the clock.
-- One more stoppage never adds demurrage. It changes no total if its minutes are already covered by
-  stoppages that are excused in the same way, or throughout.
-
-**Proved of the amount and the command:**
-- The statement has an `AMOUNT OWED` line with the charge for the minutes counted beyond the
-  allowance, at the terms' rate, to the nearest cent with a half going up.
-- Terms and a log that are accepted always get a statement, unless the amount is too large to hold.
-- If either file is read and then refused, the command prints no statement and exits with 1.
-- Given two files and no `--help`, it exits with 0 only after printing the whole of a statement that
-  was made from their text.
-
-**Proved of the charges:**
-- Only a period on demurrage has a charge, and it's less than a cent from the exact cost of its time.
-- The charges add up to the column's total, which is the amount owed.
-- Each is the nearest cent, with a half going up, whenever those add up to the amount owed. Which ones
-  are rounded the other way when they don't is only tested.
-
-**Only tested:**
-- Reading the two files, and refusing a bad row or term. That includes finding every row of the log,
-  refusing a comment after a term, matching a cause whatever its case, and working out which days and
-  hours a holiday, time off or office hours line means.
-- The printed text, apart from the `AMOUNT OWED` line and the figures of the charges. That includes
-  the problems, the periods' lines and their reasons, the totals, and the sum under the amount.
-- That each stoppage, holiday and occurrence of time off is listed only once, and how the pieces that
-  overtime cuts are listed.
-- That `--charges` puts each charge on its period's line and changes nothing else, and that there's no
-  such column without it.
-
-[REVIEWS.md](REVIEWS.md) has inputs that can give a surprising bill.
-
-**How it's tested:**
-- One test makes up stays and compares each whole statement with that of a separate model
-  (src/model.tests). They have times a minute apart, clock changes in several zones, repeated
-  stoppages, both kinds of holiday and both kinds of rate. A second adds time off, overtime and
-  office hours, with many of their times in the hour that the clocks skip or repeat. A third adds
-  `--charges`.
-- Others drop or repeat rows of those logs, and expect a refusal unless nothing needs the
-  row. One more drops all the overtime, and expects a bill that's no higher.
-- Others hide rows in a note, put a comment after each term, change the case of each of Unicode's
-  letters in a cause, and find holidays where the clocks skip or repeat a midnight or a whole day.
-- A script runs the built program on nearly 100,000 stoppages and 50,000 spells of overtime, and
-  checks over 90,000 charges.
+The rest is only tested. That includes reading the files, matching causes, recognizing weather, and
+turning times on the port's clocks into instants and back. It also includes the rest of the printed
+text, listing each stoppage only once, and choosing which charges are rounded the other way. The tests
+compare whole statements for made-up stays with those of a separate model, and a script runs the built
+program on nearly 100,000 stoppages.
