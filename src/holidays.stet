@@ -136,7 +136,11 @@ fn Holidays.dated_during(self, stay: Span, port_zone: Zone) -> List<Stoppage> {
       _rest.has(done) or has_day(stoppages, done, stay, port_zone)
     }
 
-    day = day_from(minutes.midnight_on(date), none)
+    // The calendar's last day has no end that the clocks can show, and no stay reaches it.
+    midnight = minutes.midnight_on(date)
+    if Reading.of(midnight + minutes_per_day) is none { continue }
+
+    day = day_from(midnight, none)
     proof comes_on_its_date(day, date, stay, port_zone)
     stoppages.append(day.stoppages_during(stay, port_zone, cause))
   }

@@ -33,6 +33,10 @@ test "a holiday can be at either end of the calendar" {
   expect found(["0001-01-01"], "0001-01-01 00:00Z", "0001-01-01 00:01Z").size == 1
 }
 
+test "a holiday on the calendar's very first or last day is accepted, though no stay reaches it" {
+  expect found(["0000-01-01", "9999-12-31"], "0001-01-01 00:00Z", "9998-12-31 23:59Z") == []
+}
+
 test "anything but one date or one weekday is refused" {
   var holidays = Holidays.new()
   expect holidays.add(
