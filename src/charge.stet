@@ -103,6 +103,5 @@ fn add_cents(cents: [Int], extra: [Int]) -> List<Money> {
 
   var charges = List<Money>()
   for i in 0..cents.size { charges.push(Cents.units(cents[i] + extra[i])) }
-
   charges
 }

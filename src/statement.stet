@@ -4,7 +4,7 @@ import zone { Zone }
 import ./charge { Money, Rate }
 import ./event_log { Milestone }
 import ./facts { Facts }
-import ./laytime { Excuse, Period, Stay, TimeSheet }
+import ./laytime { Excuse, Period, Stay, TimeSheet, Totals }
 import ./minutes { Minute, format_length }
 import ./terms { Terms, Trigger }
 
@@ -133,31 +133,44 @@ fn periods_table(
   proved require terms.rate.comes_to(sheet.totals.demurrage, owed)
 
   charges: ChargeColumn? = if shows_charges { charge_column(sheet, terms.rate, owed) } else { none }
-  headings: List<Text> = ["No.", "From", "To", "Status", "Laytime", "Demurrage", "Excused"]
+  headings: FirstCells = ["No.", "From", "To", "Status", "Laytime", "Demurrage", "Excused"]
   var rows: List<List<Text>> = [periods_row(headings, charges?.heading, "Reason")]
   for index, period in sheet.periods {
-    length = format_length(period.length())
-    status_and_lengths: List<Text> = match period.status {
-      :laytime => ["counted", length, "", ""]
-      :demurrage => ["counted", "", length, ""]
-      :before_clock | :stopped | :after_clock => ["excused", "", "", length]
-    }
-
-    times: List<Text> = ["{index + 1}", clock.show(period.from), clock.show(period.to)]
     charge = charges.map(column => column.cells[index])
-    rows.push(periods_row(times + status_and_lengths, charge, reason_for(period, terms)))
+    reason = reason_for(period, terms)
+    rows.push(periods_row(period_cells(index + 1, period, clock), charge, reason))
   }
 
-  totals = [sheet.totals.laytime, sheet.totals.demurrage, sheet.totals.excused]
-  rows.push(periods_row(["", "", "", "Total"] + totals.map(format_length), charges?.total, ""))
+  rows.push(periods_row(total_cells(sheet.totals), charges?.total, ""))
 
   var alignments: List<unicode.Align> = [:right, :left, :left, :left, :right, :right, :right]
   if shows_charges { alignments.push(:right) }
   unicode.format_table(rows, alignments)
 }
 
+// A row's cells before its charge and its reason.
+type FirstCells = [Text; 7]
+
+fn period_cells(number: Int, period: Period, clock: PortClock) -> FirstCells {
+  (from, to) = (clock.show(period.from), clock.show(period.to))
+  length = format_length(period.length())
+  match period.status {
+    :laytime => ["{number}", from, to, "counted", length, "", ""]
+    :demurrage => ["{number}", from, to, "counted", "", length, ""]
+    :before_clock | :stopped | :after_clock => ["{number}", from, to, "excused", "", "", length]
+  }
+}
+
+fn total_cells(totals: Totals) -> FirstCells {
+  lengths = [totals.laytime, totals.demurrage, totals.excused].map(format_length)
+  ["", "", "", "Total", lengths[0], lengths[1], lengths[2]]
+}
+
 // The charge is none if the statement has no such column.
-fn periods_row(take cells: List<Text>, take charge: Text?, take reason: Text) -> List<Text> {
+fn periods_row(take first: FirstCells, take charge: Text?, take reason: Text) -> List<Text> {
+  var cells = List<Text>()
+  cells.reserve(first.size + if charge is none { 1 } else { 2 })
+  for cell in take first { cells.push(cell) }
   if take charge is some(cell) { cells.push(cell) }
   cells.push(reason)
   cells
