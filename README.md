@@ -126,7 +126,8 @@ The proofs begin once the two files have been read, and cover every run that doe
 of memory. These things are proved:
 
 - A log whose rows were read is refused just when its events are missing, repeated, out of order or
-  unpaired, or the terms don't provide for one of its causes or its overtime.
+  unpaired, its overtime is outside the work, or the terms don't provide for a cause or for overtime
+  that it has.
 - The stay, the clock's start and stop, and each minute's excuses are those that the log and the terms
   give. Counting overtime never lowers the bill, and adding office hours to terms that have none
   never starts the clock earlier.
